@@ -1,0 +1,19 @@
+# Notes
+
+## Open questions about the spec
+SPEC.md is a brief, so these were decided without the owner.
+
+- **How is a timeline drawn?** No sample came with the brief. README.md gives the format that was chosen.
+- **Does an upper clip hide a dissolve?** Yes. "Both shots count as visible throughout a dissolve" is taken to mean that neither hides the other, and not that they show through an opaque clip above them.
+- **Is a frame that a fast clip skips seen?** No, since it never reaches the screen. Nor does slow motion blend in its neighbors. Spare frames usually cover both.
+- **Where do spare frames go, and how many?** Eight, unless the user says otherwise, at both ends of every run of seen source frames. That includes the ends made by a clip above, since spare frames that followed the bars would make new work out of a move.
+- **Is it new work when a shot grows into its old spare frames?** The frames that were spare aren't, but the spare frames beyond them are. The report also counts how much of the new work is on screen, for those who don't top up their spare frames.
+
+## Rules that must always hold
+1. A frame is listed as seen if it reaches the screen, and never otherwise.
+2. A straight cut never drops or doubles a frame.
+3. Both shots count as visible throughout a dissolve.
+4. Every seen frame is needed, with its spare frames on both sides, and nothing else is.
+5. New work is just what's needed now and wasn't before, and a frame that's still needed is never called unneeded.
+6. Moving a shot without changing which of its source frames are seen never creates new work.
+7. A drawing that doesn't give exact frames is refused, and never guessed at.

@@ -1,0 +1,99 @@
+// Sets of frame numbers, kept as runs of consecutive frames.
+
+// The frames from start up to, but not including, end. So two spans that meet share a number and
+// not a frame. A span that ends at or before its start is empty.
+pub data Span { start: Int, end: Int }
+
+pub spec fn Span.has(self, frame: Int) -> Bool { @start <= frame < @end }
+
+pub spec fn covers(spans: [Span], frame: Int) -> Bool {
+  any span in spans { span.has(frame) }
+}
+
+// No span is empty, and each ends before the next begins, with a frame or more between them.
+pub spec fn are_runs(spans: [Span]) -> Bool {
+  (every span in spans { span.start < span.end }) and every later in 0..spans.size {
+    every earlier in 0..later { spans[earlier].end < spans[later].start }
+  }
+}
+
+pub type FrameSet { pub readonly runs: List<Span> = [] }
+  claim are_runs(@runs)
+
+pub spec fn FrameSet.has(self, frame: Int) -> Bool { covers(@runs, frame) }
+
+// The spans may be empty, overlap and come in any order.
+pub fn FrameSet.of(spans: [Span]) -> FrameSet {
+  claim every frame: Int { result.has(frame) == covers(spans, frame) }
+
+  var sorted = copy spans
+  sorted.sort_by_int(span => span.start)
+  var runs = List<Span>()
+  for at, span in sorted {
+    invariant are_runs(runs)
+    invariant every run in runs {
+      every later in at..sorted.size { run.start <= sorted[later].start }
+    }
+
+    invariant every frame: Int { covers(runs, frame) == covers(sorted[..at], frame) }
+
+    add_span(edit runs, span)
+  }
+
+  FrameSet { runs }
+}
+
+fn add_span(edit runs: List<Span>, span: Span) {
+  proved require are_runs(runs), every run in runs { run.start <= span.start }
+  claim are_runs(runs), every run in runs { run.start <= span.start }
+  claim every frame: Int {
+    covers(runs, frame) == (covers(old runs, frame) or span.has(frame))
+  }
+
+  if span.end <= span.start { return }
+  if runs.last() is some(last) and span.start <= last.end {
+    runs[runs.size - 1].end = max(last.end, span.end)
+  } else {
+    runs.push(span)
+  }
+}
+
+pub fn FrameSet.count(self) -> Int { @runs.sum(run => run.end - run.start) }
+
+// Returns the parts of the span that aren't in the set.
+pub fn FrameSet.gaps_in(self, span: Span) -> List<Span> {
+  claim every frame: Int {
+    covers(result, frame) == (span.has(frame) and not @has(frame))
+  }
+
+  var gaps = List<Span>(), start = span.start
+  var at = @runs.partition_point(run => run.end <= span.start)
+  while at < @runs.size and @runs[at].start < span.end {
+    invariant span.start <= start
+    invariant every done in 0..at { @runs[done].end <= start }
+    invariant every left in at..@runs.size { start < @runs[left].end }
+    invariant every frame: Int {
+      covers(gaps, frame) == (span.has(frame) and frame < start and not @has(frame))
+    }
+
+    run = @runs[at]
+    gaps.push(Span { start, end: run.start })
+    start = run.end
+    at += 1
+  }
+
+  gaps.push(Span { start, end: span.end })
+  gaps
+}
+
+pub fn FrameSet.without(self, other: FrameSet) -> FrameSet {
+  claim every frame: Int { result.has(frame) == (@has(frame) and not other.has(frame)) }
+
+  FrameSet.of(@runs.flat_map(run => other.gaps_in(run)))
+}
+
+pub fn FrameSet.union(self, other: FrameSet) -> FrameSet {
+  claim every frame: Int { result.has(frame) == (@has(frame) or other.has(frame)) }
+
+  FrameSet.of(@runs + other.runs)
+}

@@ -23,6 +23,15 @@ pub data Clip {
 
 pub fn Clip.span(self) -> Span { Span { start: @start, end: @end } }
 
+pub spec fn Clip.lets_through(self, time: Int) -> Bool { @start <= time < @end and @is_transparent }
+
+// Returns the times at which lower tracks show through the clip.
+pub fn Clip.see_through(self) -> List<Span> {
+  claim every time: Int { covers(result, time) == @lets_through(time) }
+
+  if @is_transparent { [@span()] } else { [] }
+}
+
 // Division rounds toward 0, so a slow clip holds its first frame for as long in either direction.
 pub spec fn Clip.shown_at(self, time: Int) -> Int { @source + (time - @start) * @speed / 1_000_000 }
 

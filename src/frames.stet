@@ -92,8 +92,8 @@ pub fn FrameSet.without(self, other: FrameSet) -> FrameSet {
   FrameSet.of(@runs.flat_map(run => other.gaps_in(run)))
 }
 
-pub fn FrameSet.union(self, other: FrameSet) -> FrameSet {
-  claim every frame: Int { result.has(frame) == (@has(frame) or other.has(frame)) }
+pub fn FrameSet.add_all(edit self, other: FrameSet) {
+  claim every frame: Int { @has(frame) == ((old self).has(frame) or other.has(frame)) }
 
-  FrameSet.of(@runs + other.runs)
+  self = FrameSet.of(other.runs + @runs)
 }

@@ -19,6 +19,8 @@ test "counts agree with counting frame by frame" (
   b: List<(Small, Small)>,
 ) {
   frames = List.filled_by(25, frame => frame)
-  expect set_of(a).union(set_of(b)).count() == frames.count(f => holds(a, f) or holds(b, f))
+  var both = set_of(a)
+  both.add_all(set_of(b))
+  expect both.count() == frames.count(f => holds(a, f) or holds(b, f))
   expect set_of(a).without(set_of(b)).count() == frames.count(f => holds(a, f) and not holds(b, f))
 }

@@ -1,0 +1,22 @@
+// A set of source frames for each shot.
+import ./frames { FrameSet, Span, covers }
+
+pub data ShotFrames { by_shot: Map<Text, FrameSet> }
+
+pub spec fn ShotFrames.has(self, shot: Text, frame: Int) -> Bool {
+  @by_shot.get(shot) is some(set) and set.has(frame)
+}
+
+pub spec fn lists(spans: Map<Text, List<Span>>, shot: Text, frame: Int) -> Bool {
+  spans.get(shot) is some(listed) and covers(listed, frame)
+}
+
+pub fn ShotFrames.of(spans: Map<Text, List<Span>>) -> ShotFrames {
+  claim every shot: Text {
+    every frame: Int { result.has(shot, frame) == lists(spans, shot, frame) }
+  }
+
+  var by_shot = Map<Text, FrameSet>()
+  for shot, listed in spans { by_shot[shot] = FrameSet.of(listed) }
+  ShotFrames { by_shot }
+}

@@ -1,0 +1,86 @@
+// Stacked tracks of clips, and which source frames reach the screen.
+import ./clips { Clip }
+import ./frames { FrameSet, Span, covers }
+import ./shots { ShotFrames, lists }
+
+pub data Track { clips: List<Clip> }
+
+// The top track comes first.
+pub data Timeline { tracks: List<Track> }
+
+// A track hides those below it where it has a clip, and nothing there can be seen through.
+pub spec fn Track.hides(self, time: Int) -> Bool {
+  (any clip in @clips { clip.start <= time < clip.end })
+    and not any clip in @clips { clip.lets_through(time) }
+}
+
+pub spec fn is_hidden(above: [Track], time: Int) -> Bool {
+  any track in above { track.hides(time) }
+}
+
+pub spec fn shows(clip: Clip, above: [Track], shot: Text, frame: Int) -> Bool {
+  clip.shot == shot and any time in clip.start..clip.end {
+    clip.shown_at(time) == frame and not is_hidden(above, time)
+  }
+}
+
+pub spec fn Timeline.reaches_screen(self, shot: Text, frame: Int) -> Bool {
+  any level in 0..@tracks.size {
+    any clip in @tracks[level].clips { shows(clip, @tracks[..level], shot, frame) }
+  }
+}
+
+// A shot that's wholly hidden is in the result too, with no frames.
+pub fn Timeline.seen(self) -> ShotFrames {
+  claim every shot: Text {
+    every frame: Int { result.has(shot, frame) == @reaches_screen(shot, frame) }
+  }
+
+  var seen = Map<Text, List<Span>>(), hidden = FrameSet.of([])
+  for level, track in @tracks {
+    invariant every time: Int { hidden.has(time) == is_hidden(@tracks[..level], time) }
+    invariant every shot: Text {
+      every frame: Int {
+        lists(seen, shot, frame) == any done in 0..level {
+          any clip in @tracks[done].clips { shows(clip, @tracks[..done], shot, frame) }
+        }
+      }
+    }
+
+    track.add_seen(edit seen, hidden)
+    hidden.add_all(track.opaque_times())
+  }
+
+  ShotFrames.of(seen)
+}
+
+fn Track.opaque_times(self) -> FrameSet {
+  claim every time: Int { result.has(time) == @hides(time) }
+
+  filled = FrameSet.of(@clips.map(clip => clip.span()))
+  filled.without(FrameSet.of(@clips.flat_map(clip => clip.see_through())))
+}
+
+spec fn shows_outside(clip: Clip, hidden: FrameSet, frame: Int) -> Bool {
+  any time in clip.start..clip.end { clip.shown_at(time) == frame and not hidden.has(time) }
+}
+
+fn Track.add_seen(self, edit seen: Map<Text, List<Span>>, hidden: FrameSet) {
+  claim every shot: Text {
+    every frame: Int {
+      lists(seen, shot, frame)
+        == (lists(old seen, shot, frame)
+          or any clip in @clips { clip.shot == shot and shows_outside(clip, hidden, frame) })
+    }
+  }
+
+  for clip in @clips {
+    seen.get_or_insert(clip.shot, []).append(visible_source(clip, hidden))
+  }
+}
+
+fn visible_source(clip: Clip, hidden: FrameSet) -> List<Span> {
+  claim every frame: Int { covers(result, frame) == shows_outside(clip, hidden, frame) }
+
+  hidden.gaps_in(clip.span()).flat_map(part => clip.source_during(part))
+}

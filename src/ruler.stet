@@ -1,0 +1,101 @@
+// The frame ruler, which says what frame each column of a drawing begins at.
+import ./clips { Frame, max_frame }
+import ./tokens { Mistake, Token }
+
+// The column that a number's first digit is in begins at that frame.
+pub data Mark { column: Size, frame: Frame }
+
+pub type Ruler { pub readonly marks: List<Mark> }
+  claim @marks.size >= 2, rises(@marks)
+
+pub spec fn rises(marks: [Mark]) -> Bool {
+  every later in 0..marks.size {
+    every earlier in 0..later {
+      marks[earlier].column < marks[later].column and marks[earlier].frame < marks[later].frame
+    }
+  }
+}
+
+pub fn read_frame(token: Token) -> Frame {
+  if token.text.parse_digits(10) is some(number) and Frame.of(number) is some(frame) {
+    return frame
+  }
+
+  fail token.mistake("expected a frame from 0 to {max_frame}, but found '{token.text}'")
+}
+
+pub fn Ruler.read(heading: Token, numbers: [Token]) -> Ruler {
+  var marks = List<Mark>()
+  for number in numbers {
+    invariant rises(marks)
+
+    mark = Mark { column: number.column, frame: read_frame(number) }
+    if marks.last() is some(last) {
+      if mark.column <= last.column { panic("tokens come from left to right") }
+      if mark.frame <= last.frame {
+        fail number.mistake("the ruler's numbers must rise, but {mark.frame} follows {last.frame}")
+      }
+    }
+
+    marks.push(mark)
+  }
+
+  if marks.size < 2 { fail heading.mistake("a ruler needs at least two numbers") }
+  Ruler { marks }
+}
+
+// The frame is just as far from one mark to the other as the column is.
+pub spec fn is_in_proportion(left: Mark, right: Mark, column: Int, frame: Int) -> Bool {
+  left.column <= column <= right.column
+    and (frame - left.frame) * (right.column - left.column)
+      == (column - left.column) * (right.frame - left.frame)
+}
+
+// Returns the frame that begins at the left side of a column. An edge between two marks is only
+// accepted where the drawing is to scale, since elsewhere it's likelier to be a slip.
+pub fn Ruler.frame_at(self, column: Int) -> Frame {
+  claim every mark in @marks {
+    if mark.column == column { succeeds and result == mark.frame }
+  }
+
+  claim if succeeds {
+    any at in 1..@marks.size { is_in_proportion(@marks[at - 1], @marks[at], column, result) }
+  }
+
+  at = @marks.partition_point(mark => mark.column < column)
+  right = @marks.get(at)
+    else fail Mistake { column, message: "this edge is after the ruler's last number" }
+  if right.column == column { return right.frame }
+  if at == 0 {
+    fail Mistake { column, message: "this edge is before the ruler's first number" }
+  }
+
+  left = @marks[at - 1]
+  length = right.frame - left.frame
+  width = right.column - left.column
+  if length % width != 0 {
+    fail Mistake {
+      column,
+      message: "this edge isn't on an exact frame, as the {width} columns from {left.frame} to {right.frame} don't each hold a whole number of frames",
+    }
+  }
+
+  left.frame + (column - left.column) * (length / width)
+}
+
+// A line of ticks is only for the eye, but a `|` away from a number would mislead it.
+pub fn Ruler.check_ticks(self, line: Str) {
+  require is_ticks(line)
+
+  numbered = Set.of(@marks.map(mark => mark.column))
+  for column, byte in line.bytes {
+    if byte == '|' and not numbered.has(column) {
+      fail Mistake {
+        column,
+        message: "a '|' belongs under the first digit of a number on the ruler",
+      }
+    }
+  }
+}
+
+pub fn is_ticks(line: Str) -> Bool { line.bytes.all(byte => byte is ' ' | '|' | '.' | '-') }

@@ -1,0 +1,17 @@
+fn columns(line: Str) -> List<Text> { split(line).map(token => "{token.column}:{token.text}") }
+
+expect columns("V1 [a 10==][b]").join(" ") == "0:V1 3:[ 4:a 6:10 10:] 11:[ 12:b 13:]"
+expect columns("[[").join(" ") == "0:[ 1:["
+expect columns("  ").is_empty()
+
+test "columns go by width on screen" {
+  expect split("[雨 1]").map(token => token.column) == [0, 1, 4, 5]
+  expect split("[e\u{301} 1]").map(token => token.column) == [0, 1, 3, 4]
+}
+
+test "tabs and invisible characters are refused" {
+  expect split("ab{each("\t", "\u{a0}", "\u{200b}", "\u{1b}", "\r", "\u{3000}")}c") fails Mistake {
+    column: 2,
+    ..,
+  }
+}

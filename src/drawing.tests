@@ -1,0 +1,76 @@
+// Lists each clip's shot and the times of its first and last frames, a track at a time.
+fn outline(text: Str) -> Text {
+  read(text).tracks
+    .map(track => track.clips.map(clip => "{clip.shot} {clip.start}-{clip.end - 1}").join(", "))
+    .join("; ")
+}
+
+// Returns what's wrong with a track that's drawn at one frame to a column.
+fn complaint(track: Str) -> Text {
+  _ = read("frame 0                   20\n{track}") catch e {
+    return "{e.line}:{e.column}: {e.message}"
+  }
+
+  "nothing"
+}
+
+test "bars are measured against the ruler" {
+  text = """
+    # A comment may hold [anything.
+    frame 100       110       130
+          |.........|.........|
+
+    V3
+    V2       [c 1====]
+          [a 1     ][b 1   ]
+    """
+  expect outline(text) == "; c 103-113; a 100-109, b 110-125"
+  expect outline("\u{feff}" + text.replace("\n", "\r\n")) == outline(text)
+}
+
+test "a clip of one frame can be drawn as wide as its label" {
+  expect outline("""
+    frame 0      500    501    9000
+    V1    [a 1  ][b 1  ][c 1  ]
+    """)
+    == "a 0-499, b 500-500, c 501-8999"
+}
+
+test "a mistake is reported with its line and column" {
+  expect complaint("V1    [a 1    ") == "2:7: this '[' has no ']'"
+  expect complaint("V1    [a 1  [b 1  ]") == "2:7: this '[' has no ']'"
+  expect complaint("V1    a 1  ]") == "2:7: expected '[', but found 'a'"
+  expect complaint("V1    [a 1 ]]") == "2:13: expected '[', but found ']'"
+  expect complaint("V1   [a 1  ]") == "2:6: this edge is before the ruler's first number"
+  expect complaint("V1    [a 1                ]")
+    == "2:28: this edge is after the ruler's last number"
+  expect complaint("V1\t[a 1  ]") == "2:3: a tab can't be lined up, so use plain spaces"
+}
+
+test "a drawing begins with a ruler" {
+  expect read(each("", "# nothing", "V1 [a 1]\nframe 0 1")) fails BadDrawing {
+    line: 1,
+    column: 1,
+    ..,
+  }
+}
+
+type Width = Int where 0 <= it <= 5
+type Length = Int where 1 <= it <= 500
+
+test "straight cuts never drop or double a frame, at any scale" (
+  first: (Width, Length),
+  rest: List<(Width, Length)>,
+) {
+  var numbers = "frame ", bars = "V1    ", time = 0
+  for (width, length) in [first] + rest {
+    numbers.add("{time}".pad_end(12 + width))
+    bars.add("[a {time}".pad_end(11 + width) + "]")
+    time += length
+  }
+
+  // Each clip carries on from the last, so the shot plays through once.
+  timeline = read("{numbers}{time}\n{bars}")
+  expect timeline.tracks[0].clips.sum(clip => clip.end - clip.start) == time
+  expect timeline.seen().by_shot["a"].runs.map(run => (run.start, run.end)) == [(0, time)]
+}

@@ -6,6 +6,8 @@ pub data Span { start: Int, end: Int }
 
 pub spec fn Span.has(self, frame: Int) -> Bool { @start <= frame < @end }
 
+pub fn Span.size(self) -> Int { max(@end - @start, 0) }
+
 pub spec fn covers(spans: [Span], frame: Int) -> Bool {
   any span in spans { span.has(frame) }
 }
@@ -58,7 +60,7 @@ fn add_span(edit runs: List<Span>, span: Span) {
   }
 }
 
-pub fn FrameSet.count(self) -> Int { @runs.sum(run => run.end - run.start) }
+pub fn FrameSet.count(self) -> Int { @runs.sum(run => run.size()) }
 
 // Returns the parts of the span that aren't in the set.
 pub fn FrameSet.gaps_in(self, span: Span) -> List<Span> {

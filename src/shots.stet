@@ -20,3 +20,7 @@ pub fn ShotFrames.of(spans: Map<Text, List<Span>>) -> ShotFrames {
   for shot, listed in spans { by_shot[shot] = FrameSet.of(listed) }
   ShotFrames { by_shot }
 }
+
+pub fn ShotFrames.names(self) -> List<Text> { @by_shot.keys().sorted() }
+
+pub fn ShotFrames.count(self) -> Int { @by_shot.map((_, set) => set.count()).sum() }

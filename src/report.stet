@@ -1,0 +1,50 @@
+// The tables that the command prints.
+import unicode
+import ./frames { FrameSet, Span }
+import ./shots { ShotFrames }
+
+pub fn listing(seen: ShotFrames) -> Text {
+  var rows = List<List<Text>>()
+  for shot in seen.names() { rows.push(row(shot, "seen", seen.by_shot[shot])) }
+  "{table_of(rows)}\n{seen.count().with_noun("frame")} seen.\n"
+}
+
+fn row(shot: Str, status: Str, set: FrameSet) -> List<Text> {
+  [shot, status, "{set.count()}", frame_list(set)]
+}
+
+// The frames come last, so that one long list doesn't widen every row.
+fn table_of(rows: [List<Text>]) -> Text {
+  heading: List<List<Text>> = [["shot", "status", "count", "frames"]]
+  unicode.format_table(heading + rows, [:left, :left, :right, :left])
+}
+
+// Writes frames as render tools do, with both ends included: 1-5,9,20-26x2.
+fn frame_list(set: FrameSet) -> Text {
+  if set.runs.is_empty() { return "none" }
+
+  var text = "", at = 0
+  while set.runs.get(at) is some(run) {
+    if at > 0 { text.push(',') }
+    series = evenly_spaced(set.runs[at..])
+    if series.size >= 3 {
+      text.add("{run.start}-{series[series.size - 1].start}x{series[1].start - run.start}")
+      at += series.size
+    } else {
+      text.add(if run.size() == 1 { "{run.start}" } else { "{run.start}-{run.end - 1}" })
+      at += 1
+    }
+  }
+
+  text
+}
+
+// Returns the runs at the front that are single frames, each the same step from the one before.
+fn evenly_spaced(runs: [Span]) -> [Span] {
+  for at, run in runs {
+    is_in_step = at < 2 or run.start - runs[at - 1].start == runs[1].start - runs[0].start
+    if run.size() > 1 or not is_in_step { return runs[..at] }
+  }
+
+  runs
+}

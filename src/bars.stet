@@ -13,7 +13,7 @@ pub fn read_track(line: [Token], ruler: Ruler) -> Track {
     rest = line[at + 1..]
     size = rest.find_where(token => token.kind is :open | :close) else fail unclosed(open)
     if rest[size].kind is :open { fail unclosed(open) }
-    clips.push(read_bar(open, rest[..size], rest[size], ruler))
+    clips.append(read_bar(open, rest[..size], rest[size], ruler))
     at += size + 2
   }
 
@@ -24,6 +24,40 @@ fn unclosed(open: Token) -> tokens.Mistake { open.mistake("this '[' has no ']'")
 
 // A bar takes in the columns of both its brackets. So in `][`, one clip ends at the very edge where
 // the next begins, and the cut can't drop or double a frame.
-fn read_bar(open: Token, inside: [Token], close: Token, ruler: Ruler) -> Clip {
-  labels.read_clip(open, inside, ruler.frame_at(open.column), ruler.frame_at(close.column + 1))
+fn read_bar(open: Token, inside: [Token], close: Token, ruler: Ruler) -> List<Clip> {
+  var start = ruler.frame_at(open.column)
+  end = ruler.frame_at(close.column + 1)
+
+  // Slashes that touch a bracket are a fade, which takes in the bracket's column too.
+  var rest = inside, fade_in = 0, fade_out = 0
+  if rest.first() is some(first) and first.kind is :slashes and first.column == open.column + 1 {
+    fade_in = ruler.frame_at(after(first)) - start
+    rest = rest[1..]
+  }
+
+  if rest.last() is some(last) and last.kind is :slashes and after(last) == close.column {
+    fade_out = end - ruler.frame_at(last.column)
+    rest = rest[..rest.size - 1]
+  }
+
+  // Any others are a dissolve, whose columns belong to the clips on both sides.
+  var clips = List<Clip>(), edge = open
+  while rest.find_where(token => token.kind is :slashes) is some(at) {
+    slashes = rest[at]
+    if at == 0 or at == rest.size - 1 {
+      fail slashes.mistake("slashes go between two labels, or right against a bracket")
+    }
+
+    clips.push(labels.read_clip(edge, rest[..at], start, ruler.frame_at(after(slashes))))
+    start = ruler.frame_at(slashes.column)
+    edge = slashes
+    rest = rest[at + 1..]
+  }
+
+  clips.push(labels.read_clip(edge, rest, start, end))
+  clips[0].fade_in = fade_in
+  clips[clips.size - 1].fade_out = fade_out
+  clips
 }
+
+fn after(slashes: Token) -> Int { slashes.column + slashes.text.size }

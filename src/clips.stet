@@ -19,17 +19,25 @@ pub data Clip {
   source: Frame,
   speed: Speed = normal_speed,
   is_transparent: Bool = false,
+
+  // How many frames at each end dissolve from or to the tracks below.
+  fade_in: Frame = 0,
+  fade_out: Frame = 0,
 }
 
 pub fn Clip.span(self) -> Span { Span { start: @start, end: @end } }
 
-pub spec fn Clip.lets_through(self, time: Int) -> Bool { @start <= time < @end and @is_transparent }
+pub spec fn Clip.lets_through(self, time: Int) -> Bool {
+  @start <= time < @end
+    and (@is_transparent or time < @start + @fade_in or time >= @end - @fade_out)
+}
 
 // Returns the times at which lower tracks show through the clip.
 pub fn Clip.see_through(self) -> List<Span> {
   claim every time: Int { covers(result, time) == @lets_through(time) }
 
-  if @is_transparent { [@span()] } else { [] }
+  if @is_transparent or @fade_in + @fade_out >= @end - @start { return [@span()] }
+  [Span { start: @start, end: @start + @fade_in }, Span { start: @end - @fade_out, end: @end }]
 }
 
 // Division rounds toward 0, so a slow clip holds its first frame for as long in either direction.

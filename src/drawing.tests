@@ -55,6 +55,40 @@ test "a drawing begins with a ruler" {
   }
 }
 
+// Returns the frames seen of each shot, when this track is drawn above 30 frames of another.
+fn seen_over_plate(track: Str) -> Text {
+  seen = read(
+    "frame 0                             30\n{track}\nV1    [plate 0                     ]"
+  ).seen()
+  seen.names()
+    .map(shot => {
+      runs = seen.by_shot[shot].runs.map(run => "{run.start}-{run.end - 1}")
+      "{shot} {runs.join(",")}"
+    })
+    .join("; ")
+}
+
+test "both shots are seen throughout a dissolve, and together hide what's below" {
+  expect seen_over_plate("V2    [a 0   ////b 0  //c 0  ]") == "a 0-10; b 0-10; c 0-7; plate 24-29"
+}
+
+test "the track below is seen throughout a fade" {
+  expect seen_over_plate(`V2      [///a 0      \\]`) == "a 0-15; plate 0-5,15-29"
+}
+
+test "the track below is seen throughout a dissolve to a transparent clip" {
+  expect seen_over_plate("V2    [a 0 ///b 0 transparent]") == "a 0-7; b 0-18; plate 5-29"
+}
+
+test "slashes that are neither a dissolve nor a fade are refused" {
+  stray = "slashes go between two labels, or right against a bracket"
+  expect complaint("V1    [ //a 1 ]") == "2:9: {stray}"
+  expect complaint("V1    [a 1 // ]") == "2:12: {stray}"
+  expect complaint("V1    [a 1 / / b 1]") == "2:14: {stray}"
+  expect complaint("V1    [a 1 ]//[b 1]") == "2:13: expected '[', but found '//'"
+  expect complaint("V1    [////]").starts_with("2:7: a clip needs a shot")
+}
+
 type Width = Int where 0 <= it <= 5
 type Length = Int where 1 <= it <= 500
 

@@ -3,6 +3,7 @@ import ./clips { Clip }
 import ./frames { FrameSet, Span, covers }
 import ./shots { ShotFrames, lists }
 
+// Two clips on a track overlap where one dissolves into the other.
 pub data Track { clips: List<Clip> }
 
 // The top track comes first.
@@ -52,6 +53,21 @@ pub fn Timeline.seen(self) -> ShotFrames {
   }
 
   ShotFrames.of(seen)
+}
+
+// A clip loses frames only to higher tracks, so neither shot of a dissolve can hide the other.
+pub proof fn both_shots_of_a_dissolve_are_seen(
+  timeline: Timeline,
+  level: Size,
+  outgoing: Clip,
+  incoming: Clip,
+  time: Int,
+) {
+  require level < timeline.tracks.size, not is_hidden(timeline.tracks[..level], time)
+  require timeline.tracks[level].clips.has(outgoing), timeline.tracks[level].clips.has(incoming)
+  require outgoing.start <= incoming.start <= time < outgoing.end <= incoming.end
+  claim timeline.reaches_screen(outgoing.shot, outgoing.shown_at(time))
+  claim timeline.reaches_screen(incoming.shot, incoming.shown_at(time))
 }
 
 fn Track.opaque_times(self) -> FrameSet {

@@ -1,10 +1,10 @@
-// Splits a line of a drawing into brackets and words, and says which column each is in.
+// Splits a line of a drawing into brackets, slashes and words, and says which column each is in.
 import unicode
 
 // Columns count from 0, and go by a character's width on screen, since that's what the person who
 // lined up the drawing saw.
 pub data Token { column: Int, kind: Kind, text: Text }
-pub type Kind = open | close | word
+pub type Kind = open | close | slashes | word
 
 // Something wrong in a line of a drawing.
 pub data Mistake { column: Int, message: Text }
@@ -36,10 +36,11 @@ pub fn split(line: Str) -> List<Token> {
 
 // Spaces and equals signs only fill out a bar.
 table kind_of(char: Char) -> Kind? {
-  ' ' or '=' => none
-  '['        => :open
-  ']'        => :close
-  else       => :word
+  ' ' or '='  => none
+  '['         => :open
+  ']'         => :close
+  '/' or '\\' => :slashes
+  else        => :word
 }
 
 // Such a character could shift the columns, or make two shots of what looks like one name.

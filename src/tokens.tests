@@ -15,3 +15,5 @@ test "tabs and invisible characters are refused" {
     ..,
   }
 }
+
+expect columns(`[a 1///b 2\\]`).join(" ") == `0:[ 1:a 3:1 4:/// 7:b 9:2 10:\\ 12:]`

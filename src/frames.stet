@@ -99,3 +99,23 @@ pub fn FrameSet.add_all(edit self, other: FrameSet) {
 
   self = FrameSet.of(other.runs + @runs)
 }
+
+pub spec fn FrameSet.is_near(self, frame: Int, distance: Int) -> Bool {
+  any member in frame - distance..=frame + distance { @has(member) }
+}
+
+// Adds frames at both ends of each run. There are none before frame 0.
+pub fn FrameSet.widened(self, spare: Size) -> FrameSet {
+  claim every frame: Int { result.has(frame) == (frame >= 0 and @is_near(frame, spare)) }
+
+  wide = @runs.map(run => Span { start: max(run.start - spare, 0), end: run.end + spare })
+  prove every frame: Int {
+    if covers(wide, frame) { @is_near(frame, spare) }
+  } by {
+    prove every run in @runs {
+      if run.start - spare <= frame < run.end + spare { @has(max(run.start, frame - spare)) }
+    }
+  }
+
+  FrameSet.of(wide)
+}

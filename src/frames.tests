@@ -24,3 +24,8 @@ test "counts agree with counting frame by frame" (
   expect both.count() == frames.count(f => holds(a, f) or holds(b, f))
   expect set_of(a).without(set_of(b)).count() == frames.count(f => holds(a, f) and not holds(b, f))
 }
+
+test "widening joins runs that come to touch, and stops at frame 0" {
+  expect set_of([(1, 3), (7, 8), (13, 14)]).widened(2).runs
+    == [Span { start: 0, end: 10 }, Span { start: 11, end: 16 }]
+}

@@ -2,17 +2,21 @@
 import cli
 import io
 import system
+import ./clips { Frame }
 import ./drawing
 import ./report
 import ./timeline { Timeline }
 
 // Works out which source frames of an edit reach the screen.
-data Options { command: Command }
+data Options {
+  spare: Frame = 8,  // frames to add at each end of what's seen
+  command: Command,
+}
 
 type Command =
   | list(timeline: cli.FileOrDash)  // list each shot's frames
 
-Options is cli.Cli { command as "COMMAND" }
+Options is cli.Cli { spare as "-s --spare N", command as "COMMAND" }
 
 fn read_timeline(file: cli.FileOrDash) -> Timeline {
   bytes = io.reader_or_stdin(file.path()).read_all()
@@ -26,7 +30,7 @@ type BadTimeline { message: Text }
 
 fn run(options: Options) -> Text {
   match options.command {
-    :list(file) => report.listing(read_timeline(file).seen())
+    :list(file) => report.listing(read_timeline(file).seen(), options.spare)
   }
 }
 

@@ -23,12 +23,24 @@ test "list prints each shot's frames, from a file or from standard input" with s
     expect run_command(each("list first", "list -"), input: first_cut) == prints("""
       shot   status  count  frames
       logo   seen       10  1-10
+      logo   needed     19  0-18
       sh010  seen       20  1001-1039x2
+      sh010  needed     55  993-1047
       sh020  seen       10  2001-2005,2016-2020
+      sh020  needed     36  1993-2028
       sh030  seen        0  none
+      sh030  needed      0  none
 
-      40 frames seen.
+      40 frames seen, 110 needed with 8 spare at each end.
       """)
+  })
+}
+
+test "--spare sets the number of spare frames" with scenarios {
+  with_tool(() => {
+    expect run_command("list first --spare 2").stdout.contains("18  1999-2007,2014-2022\n")
+    expect run_command("-s 0 list first").stdout.contains("40 frames seen, 40 needed")
+    expect run_command("list first --spare {each("-1", "1000000000", "x")}").exit_code == 2
   })
 }
 

@@ -3,10 +3,16 @@ import unicode
 import ./frames { FrameSet, Span }
 import ./shots { ShotFrames }
 
-pub fn listing(seen: ShotFrames) -> Text {
+pub fn listing(seen: ShotFrames, spare: Size) -> Text {
+  needed = seen.with_spare(spare)
   var rows = List<List<Text>>()
-  for shot in seen.names() { rows.push(row(shot, "seen", seen.by_shot[shot])) }
-  "{table_of(rows)}\n{seen.count().with_noun("frame")} seen.\n"
+  for shot in seen.names() {
+    rows.push(row(shot, "seen", seen.by_shot[shot]))
+    rows.push(row(shot, "needed", needed.by_shot[shot]))
+  }
+
+  totals = "{seen.count().with_noun("frame")} seen, {needed.count().with_commas()} needed"
+  "{table_of(rows)}\n{totals} with {spare} spare at each end.\n"
 }
 
 fn row(shot: Str, status: Str, set: FrameSet) -> List<Text> {

@@ -24,3 +24,18 @@ pub fn ShotFrames.of(spans: Map<Text, List<Span>>) -> ShotFrames {
 pub fn ShotFrames.names(self) -> List<Text> { @by_shot.keys().sorted() }
 
 pub fn ShotFrames.count(self) -> Int { @by_shot.map((_, set) => set.count()).sum() }
+
+// Spare frames go by which source frames are seen, and not by where the bars end. Otherwise moving
+// a shot, or cutting it in two, could change them.
+pub fn ShotFrames.with_spare(self, spare: Size) -> ShotFrames {
+  claim every shot: Text {
+    every frame: Int {
+      result.has(shot, frame)
+        == (frame >= 0 and any near in frame - spare..=frame + spare { @has(shot, near) })
+    }
+  }
+
+  var by_shot = Map<Text, FrameSet>()
+  for shot, set in @by_shot { by_shot[shot] = set.widened(spare) }
+  ShotFrames { by_shot }
+}

@@ -2,6 +2,7 @@
 import cli
 import io
 import system
+import ./changes
 import ./clips { Frame }
 import ./drawing
 import ./report
@@ -15,6 +16,8 @@ data Options {
 
 type Command =
   | list(timeline: cli.FileOrDash)  // list each shot's frames
+  // list new work, and frames no longer needed
+  | compare(earlier: cli.FileOrDash, later: cli.FileOrDash)
 
 Options is cli.Cli { spare as "-s --spare N", command as "COMMAND" }
 
@@ -31,11 +34,20 @@ type BadTimeline { message: Text }
 fn run(options: Options) -> Text {
   match options.command {
     :list(file) => report.listing(read_timeline(file).seen(), options.spare)
+    :compare(earlier, later) => report.comparison(
+      changes.compare(read_timeline(earlier), read_timeline(later), options.spare)
+    )
   }
 }
 
 fn main() -> u8 {
   options = cli.read<Options>("visframes") catch e { return cli.report(e) }
+  if options.command is :compare(earlier, later)
+      and earlier.file() is none
+      and later.file() is none {
+    return cli.report(cli.invalid("visframes", "only one timeline can come from standard input"))
+  }
+
   output = run(options) catch e {
     return match e {
       BadTimeline(bad) => io.report(1, "visframes: {system.unquoted_line(bad.message)}")

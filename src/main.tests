@@ -44,12 +44,47 @@ test "--spare sets the number of spare frames" with scenarios {
   })
 }
 
+test "compare lists new work and frames that are no longer needed" with scenarios {
+  second_cut = """
+    frame 0         10        20        30        40
+    V1    [sh020 2001             ][sh040 4001   ]
+    """
+  with_tool(() => {
+    expect run_command("compare first - -s 2", input: second_cut) == prints("""
+      shot   status    count  frames
+      logo   unneeded     13  0-12
+      sh010  unneeded     43  999-1041
+      sh020  new          11  2008-2013,2023-2027
+      sh020  new+seen      9  2008-2013,2023-2025
+      sh040  new          19  3999-4017
+      sh040  new+seen     15  4001-4015
+
+      30 frames of new work (24 seen), 56 no longer needed.
+      """)
+  })
+}
+
+test "shots that are moved, split, reversed or put on another track make no new work"
+    with scenarios {
+  shuffled = """
+    frame 500                 520         525         530             540
+    V1    [sh010 1039 -200%  ][sh020 2016][sh020 2001][logo 10 -100% ]
+    """
+  with_tool(() => {
+    expect run_command("compare first - -s {each(0, 8)}", input: shuffled)
+      == prints("No new work, and every frame is still needed.")
+  })
+}
+
 test "a bad timeline exits with 1, and a bad command line or a missing file with 2" with scenarios {
   with_tool(() => {
     expect run_command("list -", input: "frame 0    5\nV1    [a 1")
       == refuses(1, "-:2:7: this '[' has no ']'")
     expect run_command("list -", input: [255]) == refuses(1, "-: this isn't UTF-8 text")
     expect run_command("list x") == refuses(2, "\"x\": no such file or folder")
+    expect run_command("compare first -", input: "V1")
+      == refuses(1, "-:1:1: expected a ruler first, such as 'frame 0    24    48'")
+    expect run_command("compare - -", input: first_cut).exit_code == 2
     expect run_command("list").exit_code == 2
     expect run_command("--help").stdout.contains("usage")
   })

@@ -1,5 +1,6 @@
 // The tables that the command prints.
 import unicode
+import ./changes { Changes }
 import ./frames { FrameSet, Span }
 import ./shots { ShotFrames }
 
@@ -13,6 +14,27 @@ pub fn listing(seen: ShotFrames, spare: Size) -> Text {
 
   totals = "{seen.count().with_noun("frame")} seen, {needed.count().with_commas()} needed"
   "{table_of(rows)}\n{totals} with {spare} spare at each end.\n"
+}
+
+// Only what has changed gets a row.
+pub fn comparison(changes: Changes) -> Text {
+  var rows = List<List<Text>>()
+  add_rows(edit rows, "new", changes.new_work)
+  add_rows(edit rows, "new+seen", changes.new_and_seen)
+  add_rows(edit rows, "unneeded", changes.unneeded)
+  if rows.is_empty() { return "No new work, and every frame is still needed.\n" }
+
+  rows.sort_by(cells => cells[0][..])  // It's stable, so a shot's rows stay in the order above.
+  new_work = changes.new_work.count().with_noun("frame")
+  seen = changes.new_and_seen.count().with_commas()
+  unneeded = changes.unneeded.count().with_commas()
+  "{table_of(rows)}\n{new_work} of new work ({seen} seen), {unneeded} no longer needed.\n"
+}
+
+fn add_rows(edit rows: List<List<Text>>, status: Str, shots: ShotFrames) {
+  for shot, set in shots.by_shot {
+    if not set.runs.is_empty() { rows.push(row(shot, status, set)) }
+  }
 }
 
 fn row(shot: Str, status: Str, set: FrameSet) -> List<Text> {

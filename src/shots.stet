@@ -39,3 +39,18 @@ pub fn ShotFrames.with_spare(self, spare: Size) -> ShotFrames {
   for shot, set in @by_shot { by_shot[shot] = set.widened(spare) }
   ShotFrames { by_shot }
 }
+
+pub fn ShotFrames.without(self, other: ShotFrames) -> ShotFrames {
+  claim every shot: Text {
+    every frame: Int {
+      result.has(shot, frame) == (@has(shot, frame) and not other.has(shot, frame))
+    }
+  }
+
+  var by_shot = Map<Text, FrameSet>()
+  for shot, set in @by_shot {
+    by_shot[shot] = if other.by_shot.get(shot) is some(taken) { set.without(taken) } else { set }
+  }
+
+  ShotFrames { by_shot }
+}

@@ -25,6 +25,10 @@ END
 expect_exit 0 "$PROGRAM" list first
 expect_text out '48 frames seen'
 
+sed 's/2001/2004/' first > second
+expect_exit 0 "$PROGRAM" compare first second
+expect_text out '3 frames of new work (0 seen), 3 no longer needed'
+
 echo 'V2    [oops' | cat first - > broken
 expect_exit 1 "$PROGRAM" list broken
 expect_text err 'broken:3:7:'

@@ -1,0 +1,65 @@
+// What a new edit changes for the effects artists.
+import ./shots { ShotFrames }
+import ./timeline { Timeline }
+
+pub data Changes {
+  new_work: ShotFrames,
+  new_and_seen: ShotFrames,  // The part of the new work that isn't just spare frames.
+  unneeded: ShotFrames,
+}
+
+pub spec fn is_needed(timeline: Timeline, spare: Int, shot: Text, frame: Int) -> Bool {
+  frame >= 0 and any near in frame - spare..=frame + spare { timeline.reaches_screen(shot, near) }
+}
+
+pub fn compare(earlier: Timeline, later: Timeline, spare: Size) -> Changes {
+  claim every shot: Text {
+    every frame: Int {
+      result.new_work.has(shot, frame)
+        == (is_needed(later, spare, shot, frame) and not is_needed(earlier, spare, shot, frame))
+    }
+  }
+
+  claim every shot: Text {
+    every frame: Int {
+      result.unneeded.has(shot, frame)
+        == (is_needed(earlier, spare, shot, frame) and not is_needed(later, spare, shot, frame))
+    }
+  }
+
+  claim every shot: Text {
+    every frame: Int {
+      result.new_and_seen.has(shot, frame)
+        == (later.reaches_screen(shot, frame) and not is_needed(earlier, spare, shot, frame))
+    }
+  }
+
+  // A shot that shows no frame it didn't show before has no new work, wherever it has moved to and
+  // whatever has happened to the other shots.
+  claim every shot: Text {
+    if every frame: Int {
+      earlier.reaches_screen(shot, frame) or not later.reaches_screen(shot, frame)
+    } {
+      every frame: Int { not result.new_work.has(shot, frame) }
+    }
+  }
+
+  // Nobody is told to drop a frame that's on screen, and none gets there without being ordered.
+  claim every shot: Text {
+    every frame: Int {
+      if frame >= 0 and later.reaches_screen(shot, frame) {
+        not result.unneeded.has(shot, frame)
+          and (is_needed(earlier, spare, shot, frame) or result.new_work.has(shot, frame))
+      }
+    }
+  }
+
+  seen = later.seen()
+  needed = seen.with_spare(spare)
+  needed_before = earlier.seen().with_spare(spare)
+  Changes {
+    new_work: needed.without(needed_before),
+    new_and_seen: seen.without(needed_before),
+    unneeded: needed_before.without(needed),
+  }
+}

@@ -36,6 +36,23 @@ test "a clip of one frame can be drawn as wide as its label" {
     == "a 0-499, b 500-500, c 501-8999"
 }
 
+test "a long edit carries on under another ruler" {
+  expect outline("""
+    frame 0     10
+    V1    [a 1 ]
+
+    frame 10    20    30
+    V2          [c 1 ]
+    V1    [b 1       ]
+    """)
+    == "a 0-9, c 20-29; b 10-29"
+}
+
+test "sections can't overlap in time" {
+  expect complaint("frame 19 30") == "2:7: this ruler starts at 19, before the one above ends at 20"
+  expect complaint("frame {each(20, 25)} 30") == "nothing"
+}
+
 test "a mistake is reported with its line and column" {
   expect complaint("V1    [a 1    ") == "2:7: this '[' has no ']'"
   expect complaint("V1    [a 1  [b 1  ]") == "2:7: this '[' has no ']'"

@@ -1,5 +1,6 @@
 // These tests run the real main on a simulated machine.
 import server/scenarios { CommandResult, run_command, start_command }
+import ./model { Edit, printed }
 
 const first_cut = """
   frame 0         10        20        30        40
@@ -96,4 +97,59 @@ test "a reader that goes away ends the tool with 141" with scenarios {
     process.close_output()
     expect process.wait_for_exit(1m) == 141
   })
+}
+
+type Spare = Int where 0 <= it <= 9
+
+test "list agrees with playing the edit frame by frame" (cut: Edit, spare: Spare) with scenarios {
+  with_tool(() => {
+    run = run_command("list - -s {spare}", input: cut.drawing())
+    expect run.exit_code == 0 and run.stderr == ""
+    expect printed(run.stdout, "seen") == cut.seen()
+    expect printed(run.stdout, "needed") == cut.needed(spare)
+  })
+}
+
+test "compare agrees with playing both edits" (earlier: Edit, later: Edit, spare: Spare)
+    with scenarios {
+  with_tool(() => {
+    scenarios.write_file("earlier", earlier.drawing())
+    run = run_command("compare earlier - -s {spare}", input: later.drawing())
+    expect run.exit_code == 0 and run.stderr == ""
+    had = earlier.needed(spare)
+    expect printed(run.stdout, "new") == later.needed(spare).difference(had)
+    expect printed(run.stdout, "new+seen") == later.seen().difference(had)
+    expect printed(run.stdout, "unneeded") == had.difference(later.needed(spare))
+  })
+}
+
+table Damage | text: Str {
+  deleted    | ""
+  space      | " "
+  open       | "["
+  close      | "]"
+  slash      | "/"
+  digit      | "9"
+  minus      | "-"
+  tick       | "|"
+  newline    | "\n"
+  accent     | "\u{301}"
+}
+
+test "a damaged drawing is read or refused, and never crashes" (
+  cut: Edit,
+  changes: List<(u16, Damage)>,
+) {
+  var bytes = copy cut.drawing().bytes
+  for (position, damage) in changes.first_items(3) {
+    at = Int(position) % bytes.size
+    bytes = concat([bytes[..at], damage.text, bytes[at + 1..]])
+  }
+
+  timeline = drawing.read(bytes.utf8_lossy()) catch e {
+    expect e.line >= 1 and e.column >= 1
+    return
+  }
+
+  _ = report.listing(timeline.seen(), 8)
 }

@@ -1,3 +1,5 @@
+import ./model
+
 fn written(numbers: [Int]) -> Text {
   frame_list(FrameSet.of(numbers.map(start => Span { start, end: start + 1 })))
 }
@@ -8,18 +10,5 @@ expect written([1, 3, 5, 8, 11, 14, 17, 18]) == "1-5x2,8-14x3,17-18"
 
 test "a list of frames reads back as just those frames, once each" (is_in: [Bool; 24]) {
   numbers = List.filled_by(24, frame => frame).filter(frame => is_in[frame])
-  var read = List<Int>()
-  for item in written(numbers).split(',').filter(item => item != "none") {
-    (range, step) = item.cut('x')
-    (first, last) = range.cut('-')
-    for frame in number(first)..=number(last else first) {
-      if (frame - number(first)) % number(step else "1") == 0 { read.push(frame) }
-    }
-  }
-
-  expect read == numbers
-}
-
-fn number(digits: Str) -> Int {
-  digits.parse_digits(10) else panic("'{digits}' isn't a number")
+  expect model.expand(written(numbers)) == numbers
 }

@@ -1,5 +1,5 @@
 // Reads the line of one track: its name, and then its bars.
-import ./clips { Clip }
+import ./clips { Clip, Frame }
 import ./labels
 import ./ruler { Ruler }
 import ./timeline { Track }
@@ -26,7 +26,7 @@ fn unclosed(open: Token) -> tokens.Mistake { open.mistake("this '[' has no ']'")
 // the next begins, and the cut can't drop or double a frame.
 fn read_bar(open: Token, inside: [Token], close: Token, ruler: Ruler) -> List<Clip> {
   var start = ruler.frame_at(open.column)
-  end = ruler.frame_at(close.column + 1)
+  end = end_of_bar(close, ruler)
 
   // Slashes that touch a bracket are a fade, which takes in the bracket's column too.
   var rest = inside, fade_in = 0, fade_out = 0
@@ -58,6 +58,15 @@ fn read_bar(open: Token, inside: [Token], close: Token, ruler: Ruler) -> List<Cl
   clips[0].fade_in = fade_in
   clips[clips.size - 1].fade_out = fade_out
   clips
+}
+
+fn end_of_bar(close: Token, ruler: Ruler) -> Frame {
+  ruler.frame_at(close.column + 1) catch e {
+    // It's an easy slip to draw the bracket under the number where the clip should stop.
+    mark = ruler.marks.first_where(each => each.column == close.column)
+      else fail close.mistake(e.message)
+    fail close.mistake("{e.message}. To stop at {mark.frame}, move the ']' one column left")
+  }
 }
 
 fn after(slashes: Token) -> Int { slashes.column + slashes.text.size }

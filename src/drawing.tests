@@ -60,6 +60,8 @@ test "a mistake is reported with its line and column" {
   expect complaint("V1    [a 1 ]]") == "2:13: expected '[', but found ']'"
   expect complaint("V1   [a 1  ]") == "2:6: this edge is before the ruler's first number"
   expect complaint("V1    [a 1                ]")
+    == "2:27: this edge is after the ruler's last number. To stop at 20, move the ']' one column left"
+  expect complaint("V1    [a 1                 ]")
     == "2:28: this edge is after the ruler's last number"
   expect complaint("V1\t[a 1  ]") == "2:3: a tab can't be lined up, so use plain spaces"
 }

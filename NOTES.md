@@ -17,3 +17,15 @@ SPEC.md is a brief, so these were decided without the owner.
 5. New work is just what's needed now and wasn't before, and a frame that's still needed is never called unneeded.
 6. Moving a shot without changing which of its source frames are seen never creates new work.
 7. A drawing that doesn't give exact frames is refused, and never guessed at.
+
+## Other rules
+- Shots are matched by name, and capitals matter. Two ways of typing the same accent are one name. A name can't hold a space, a bracket, a slash or `=`.
+- Shots are printed in the order of their names' bytes. `list` shows a wholly hidden shot with no frames, and `compare` leaves out a shot that hasn't changed.
+- A dissolve between two opaque clips hides the tracks below. One to or from a transparent clip doesn't.
+- Every track is picture. A track of sound has to be commented out.
+- A shot's length isn't known, so spare frames may run past the last frame that was filmed.
+- A clip that plays back past frame 0 is refused, even if that part is hidden.
+- A file with no ruler is refused, and so is an edge beyond either end of the ruler. A ruler with no tracks is an empty edit.
+- A bar can't run on from one ruler to the next. It has to be drawn as two clips.
+- Columns go by width on screen, so a Chinese character takes two. Invisible characters are refused outside comments.
+- Only the first mistake in a timeline is reported, with its line and column, and no report is printed.

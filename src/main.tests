@@ -153,3 +153,24 @@ test "a damaged drawing is read or refused, and never crashes" (
 
   _ = report.listing(timeline.seen(), 8)
 }
+
+const cut1: [u8] = embed "../examples/cut1.txt"
+const cut2: [u8] = embed "../examples/cut2.txt"
+
+test "the README's examples" with scenarios {
+  with_tool(() => {
+    scenarios.write_file("cut1", cut1)
+    expect run_command("list cut1").stdout
+      .ends_with("149 frames seen, 229 needed with 8 spare at each end.\n")
+    expect run_command("compare cut1 -", input: cut2) == prints("""
+      shot   status    count  frames
+      sh010  new          12  1019-1030
+      sh010  new+seen     12  1019-1030
+      sh010  unneeded     18  1059-1076
+      sh015  unneeded     44  493-536
+      sh020  unneeded      6  2034-2039
+
+      12 frames of new work (12 seen), 68 no longer needed.
+      """)
+  })
+}

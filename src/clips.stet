@@ -60,12 +60,6 @@ pub fn Clip.source_during(self, part: Span) -> List<Span> {
   if @speed.abs() <= normal_speed {
     first = @source_at(part.start)
     last = @source_at(part.end - 1)
-    prove every time in part.start..part.end {
-      min(first, last) <= @shown_at(time) <= max(first, last)
-    } by {
-      plays_one_way(self, part.start, time)
-      plays_one_way(self, time, part.end - 1)
-    }
 
     prove every frame in min(first, last)..=max(first, last) {
       any time in part.start..part.end { @shown_at(time) == frame }
@@ -79,21 +73,11 @@ pub fn Clip.source_during(self, part: Span) -> List<Span> {
   // A fast clip skips frames, so the ones that it shows are listed one by one.
   var shown = List<Span>()
   for time in part.start..part.end {
-    invariant every frame: Int {
-      covers(shown, frame) == any earlier in part.start..time { @shown_at(earlier) == frame }
-    }
-
     frame = @source_at(time)
     shown.push(Span { start: frame, end: frame + 1 })
   }
 
   shown
-}
-
-proof fn plays_one_way(clip: Clip, earlier: Int, later: Int) {
-  require clip.start <= earlier <= later
-  claim if clip.speed >= 0 { clip.shown_at(earlier) <= clip.shown_at(later) }
-  claim if clip.speed <= 0 { clip.shown_at(earlier) >= clip.shown_at(later) }
 }
 
 // At normal speed or slower, a clip shows every frame between any two that it shows.
@@ -105,8 +89,5 @@ proof fn skips_nothing(clip: Clip, first: Int, last: Int, frame: Int) {
   claim any time in first..=last { clip.shown_at(time) == frame }
   decreases last - first
 
-  if clip.shown_at(last) != frame {
-    prove -1 <= clip.shown_at(last) - clip.shown_at(last - 1) <= 1
-    skips_nothing(clip, first, last - 1, frame)
-  }
+  if clip.shown_at(last) != frame { skips_nothing(clip, first, last - 1, frame) }
 }

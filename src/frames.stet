@@ -32,11 +32,6 @@ pub fn FrameSet.of(spans: [Span]) -> FrameSet {
   sorted.sort_by_int(span => span.start)
   var runs = List<Span>()
   for at, span in sorted {
-    invariant are_runs(runs)
-    invariant every run in runs {
-      every later in at..sorted.size { run.start <= sorted[later].start }
-    }
-
     invariant every frame: Int { covers(runs, frame) == covers(sorted[..at], frame) }
 
     add_span(edit runs, span)

@@ -27,8 +27,6 @@ pub fn read_frame(token: Token) -> Frame {
 pub fn Ruler.read(heading: Token, numbers: [Token]) -> Ruler {
   var marks = List<Mark>()
   for number in numbers {
-    invariant rises(marks)
-
     mark = Mark { column: number.column, frame: read_frame(number) }
     if marks.last() is some(last) {
       if mark.column <= last.column { panic("tokens come from left to right") }

@@ -1,6 +1,6 @@
 // These tests run the real main on a simulated machine.
 import server/scenarios { CommandResult, run_command, start_command }
-import ./model { Edit, printed }
+import ./model { Edit, last_line, printed, row_names }
 
 const first_cut = """
   frame 0         10        20        30        40
@@ -105,8 +105,13 @@ test "list agrees with playing the edit frame by frame" (cut: Edit, spare: Spare
   with_tool(() => {
     run = run_command("list - -s {spare}", input: cut.drawing())
     expect run.exit_code == 0 and run.stderr == ""
-    expect printed(run.stdout, "seen") == cut.seen()
-    expect printed(run.stdout, "needed") == cut.needed(spare)
+    seen = cut.seen()
+    needed = cut.needed(spare)
+    expect printed(run.stdout, "seen") == seen
+    expect printed(run.stdout, "needed") == needed
+    expect row_names(run.stdout)
+      == cut.shots().flat_map(shot => ["{shot.name} seen", "{shot.name} needed"])
+    expect last_line(run.stdout) == model.list_totals(seen, needed, spare)
   })
 }
 
@@ -117,9 +122,18 @@ test "compare agrees with playing both edits" (earlier: Edit, later: Edit, spare
     run = run_command("compare earlier - -s {spare}", input: later.drawing())
     expect run.exit_code == 0 and run.stderr == ""
     had = earlier.needed(spare)
-    expect printed(run.stdout, "new") == later.needed(spare).difference(had)
-    expect printed(run.stdout, "new+seen") == later.seen().difference(had)
-    expect printed(run.stdout, "unneeded") == had.difference(later.needed(spare))
+    needed = later.needed(spare)
+    change = model.Change {
+      new: needed.difference(had),
+      new_and_seen: later.seen().difference(had),
+      unneeded: had.difference(needed),
+    }
+
+    expect printed(run.stdout, "new") == change.new
+    expect printed(run.stdout, "new+seen") == change.new_and_seen
+    expect printed(run.stdout, "unneeded") == change.unneeded
+    expect row_names(run.stdout) == change.row_names()
+    expect last_line(run.stdout) == change.totals()
   })
 }
 

@@ -104,6 +104,51 @@ pub fn Edit.needed(self, spare: Int) -> Frames {
   needed
 }
 
+// Returns the shots that are drawn, whether they're seen or not.
+pub fn Edit.shots(self) -> List<Shot> {
+  cells = @tracks.flat_map(bars => line_of(bars).columns).flat_map(column => column)
+  Shot.all.filter(shot => cells.any(cell => cell.piece.shot == shot))
+}
+
+pub fn list_totals(seen: Frames, needed: Frames, spare: Int) -> Text {
+  "{how_many(seen)} seen, {needed.size.with_commas()} needed with {spare} spare at each end."
+}
+
+fn how_many(frames: Frames) -> Text {
+  if frames.size == 1 { "1 frame" } else { "{frames.size.with_commas()} frames" }
+}
+
+pub data Change { new: Frames, new_and_seen: Frames, unneeded: Frames }
+
+pub fn Change.totals(self) -> Text {
+  if @new.is_empty() and @unneeded.is_empty() {
+    return "No new work, and every frame is still needed."
+  }
+
+  seen = @new_and_seen.size.with_commas()
+  "{how_many(@new)} of new work ({seen} seen), {@unneeded.size.with_commas()} no longer needed."
+}
+
+pub fn Change.row_names(self) -> List<Text> {
+  var names = List<Text>()
+  for shot in Shot.all {
+    if @new.any(frame => frame.0 == shot) { names.push("{shot.name} new") }
+    if @new_and_seen.any(frame => frame.0 == shot) { names.push("{shot.name} new+seen") }
+    if @unneeded.any(frame => frame.0 == shot) { names.push("{shot.name} unneeded") }
+  }
+
+  names
+}
+
+pub fn last_line(output: Str) -> Text { output.lines().last() else "" }
+
+// Returns the shot and status of each line between a table's heading and its totals.
+pub fn row_names(output: Str) -> List<Text> {
+  lines = output.lines()
+  if lines.size == 1 { return [] }
+  lines[1..lines.size - 2].map(line => line.words().list()[..2].join(" "))
+}
+
 // Reads the frames of one status back from a printed table, and checks each row's count.
 pub fn printed(output: Str, status: Str) -> Frames {
   var frames = Frames()

@@ -137,6 +137,17 @@ test "compare agrees with playing both edits" (earlier: Edit, later: Edit, spare
   })
 }
 
+test "moving a whole section to the end of an edit changes nothing" (cut: Edit, spare: Spare)
+    with scenarios {
+  sections = cut.rest + [cut.first]
+  moved = Edit { start: 3 - cut.start, first: sections[0], rest: sections[1..] }
+  with_tool(() => {
+    scenarios.write_file("earlier", cut.drawing())
+    expect run_command("compare earlier - -s {spare}", input: moved.drawing())
+      == prints("No new work, and every frame is still needed.")
+  })
+}
+
 table Damage | text: Str {
   deleted    | ""
   space      | " "

@@ -4,20 +4,50 @@
 pub type Shot = a | b | c
 type Few = Int where 0 <= it <= 3
 type Scale = Int where 1 <= it <= 3
+type Length = Int where 1 <= it <= 40
 type Percent = Int where -300 <= it <= 300
+type Decimals = Int where 0 <= it <= 9999
+type Thirds = Int where -8 <= it <= 8
+
+// In a short clip, the last decimal only matters beside a fraction, as in 33.3333% and 33.3334%.
+type Speed = whole(Percent) | decimal(Percent, Decimals) | beside(Thirds, is_above: Bool)
+
+fn Speed.millionths(self) -> Int {
+  match self {
+    :whole(percent) => percent * 10_000
+    :decimal(percent, decimals) => percent * 10_000 + decimals
+    :beside(thirds, true) => (thirds * 1_000_000).floor_div(3) + 1
+    :beside(thirds, false) => (thirds * 1_000_000).ceil_div(3) - 1
+  }
+}
+
+fn Speed.text(self) -> Text {
+  size = @millionths().abs()
+  var digits = "{size / 10_000}.{(size % 10_000).zero_pad(4)}"
+  while digits.ends_with("0") { _ = digits.pop() }
+  "{if @millionths() < 0 { "-" } else { "" }}{digits.trim_suffix(".")}%"
+}
 
 // Lengths are in columns. The first clip of a bar fades in over `lead`, and any other dissolves in.
 pub data Piece {
   shot: Shot,
   source: Few,
-  percent: Percent,
+  is_near_zero: Bool,
+  speed: Speed,
   is_transparent: Bool,
   lead: Few,
   extra: Few,
 }
 
 pub data Bar { gap: Few, first: Piece, rest: Short<Piece>, fade_out: Few }
-pub data Edit { start: Few, frames_per_column: Scale, tracks: Short<Short<Bar>> }
+
+// The columns from one number on a ruler to the next. They're drawn to scale, unless they have a
+// `length` in frames and no edge falls among them.
+data Stretch { extra: Few, ends_at_edge: Bool, frames_per_column: Scale, length: Length? }
+
+// A ruler and the tracks under it. The ruler's stretches are used in turn, over and over.
+pub data Section { gap: Few, stretches: [Stretch; 3], has_ticks: Bool, tracks: Short<Short<Bar>> }
+pub data Edit { start: Few, first: Section, rest: Short<Section> }
 type Short<T> = List<T> where it.size <= 3
 
 // A clip as one column of a track shows it.
@@ -31,11 +61,18 @@ fn Line.draw(edit self, text: Str, cells: List<Cell>) {
   for _ in text.bytes { @columns.push(cells) }
 }
 
-// It's high enough that no clip plays back past frame 0.
-fn Piece.first_frame(self) -> Int { 1000 + @source * 7 }
+// A clip that plays backward starts high enough that it doesn't pass frame 0.
+fn Piece.first_frame(self) -> Int {
+  @source * 7 + if @is_near_zero and @speed.millionths() >= 0 { 0 } else { 1000 }
+}
+
+fn Piece.frame_after(self, elapsed: Int) -> Int {
+  speed = @speed.millionths()
+  @first_frame() + (elapsed * speed.abs()).floor_div(1_000_000) * speed.sign()
+}
 
 fn Piece.label(self) -> Text {
-  speed = if @percent == 100 { "" } else { " {@percent}%" }
+  speed = if @speed == :whole(100) { "" } else { " {@speed.text()}" }
   mark = if @is_transparent { " transparent" } else { "" }
   "{@shot.name} {@first_frame()}{speed}{mark}{"=".repeat(@extra)}"
 }
@@ -60,30 +97,87 @@ fn line_of(bars: [Bar]) -> Line {
   line
 }
 
-pub fn Edit.drawing(self) -> Text {
-  lines = @tracks.map(bars => line_of(bars).text)
-  width = lines.map(line => line.size).max() else 0
-  var text = "frame "
-  for mark in 0..width / 10 + 2 {
-    text.add("{@start * 1001 + mark * 10 * @frames_per_column}".pad_end(10))
+// It's an edge if the column holds other clips than the one before, or a fade begins or ends.
+fn Line.has_edge(self, column: Int) -> Bool {
+  (@columns.get(column) else []) != (@columns.get(column - 1) else [])
+}
+
+// A section as it's drawn. `times` has the frame that each column begins at, and one for the end.
+data Sheet { numbers: Text, ticks: Text, lines: List<Line>, times: List<Int> }
+
+fn Section.sheet(self, start: Int) -> Sheet {
+  lines = @tracks.map(bars => line_of(bars))
+  width = lines.map(line => line.text.size).max() else 0
+  var numbers = "", ticks = "", times: List<Int> = [start], turn = 0
+  while numbers.size < max(width, 1) {
+    stretch = @stretches[turn % 3]
+    left = numbers.size
+    var right = left + 7 + stretch.extra
+    while stretch.ends_at_edge and right < width and not lines.any(line => line.has_edge(right)) {
+      right += 1
+    }
+
+    numbers.add("{times[left]}".pad_end(right - left))
+    ticks.add("|".pad_end(right - left, '.'))
+    has_edge = any column in left + 1..right { lines.any(line => line.has_edge(column)) }
+    for column in left + 1..=right {
+      // Columns that all hold the same clips can leave all their frames to the first.
+      times.push(
+        times[left] + match stretch.length {
+          some(length) if not has_edge => length
+          else => (column - left) * stretch.frames_per_column
+        }
+      )
+    }
+
+    turn += 1
   }
 
-  for line in lines { text.add("\ntrack {line}") }
-  text
+  Sheet { numbers: "{numbers}{times[numbers.size]}", ticks: "{ticks}|", lines, times }
+}
+
+fn Edit.sections(self) -> List<Section> { [@first] + @rest }
+
+fn Edit.sheets(self) -> List<Sheet> {
+  var sheets = List<Sheet>(), time = @start * 1001
+  for section in @sections() {
+    sheet = section.sheet(time + section.gap)
+    time = sheet.times[sheet.times.size - 1]
+    sheets.push(sheet)
+  }
+
+  sheets
+}
+
+pub fn Edit.drawing(self) -> Text {
+  var lines = List<Text>()
+  sections = @sections()
+  for at, sheet in @sheets() {
+    lines.push("frame {sheet.numbers}")
+    if sections[at].has_ticks { lines.push("      {sheet.ticks}") }
+    for line in sheet.lines { lines.push("track {line.text}") }
+  }
+
+  lines.join("\n")
 }
 
 pub type Frames = Set<(Shot, Int)>
 
+// Each section is played by itself, since no track hides one that's under another ruler.
 pub fn Edit.seen(self) -> Frames {
+  var seen = Frames()
+  for sheet in @sheets() { seen.add_all(sheet.seen()) }
+  seen
+}
+
+fn Sheet.seen(self) -> Frames {
   var seen = Frames(), covered = Set<Int>()
-  for bars in @tracks {
-    for column, cells in line_of(bars).columns {
+  for line in @lines {
+    for column, cells in line.columns {
       if covered.has(column) { continue }
       for cell in cells {
-        for within in 0..@frames_per_column {
-          elapsed = (column - cell.first_column) * @frames_per_column + within
-          played = (elapsed * cell.piece.percent.abs()).floor_div(100)
-          seen.add((cell.piece.shot, cell.piece.first_frame() + played * cell.piece.percent.sign()))
+        for time in @times[column]..@times[column + 1] {
+          seen.add((cell.piece.shot, cell.piece.frame_after(time - @times[cell.first_column])))
         }
       }
 
@@ -98,7 +192,9 @@ pub fn Edit.seen(self) -> Frames {
 pub fn Edit.needed(self, spare: Int) -> Frames {
   var needed = Frames()
   for (shot, frame) in @seen() {
-    for near in frame - spare..=frame + spare { needed.add((shot, near)) }
+    for near in frame - spare..=frame + spare {
+      if near >= 0 { needed.add((shot, near)) }
+    }
   }
 
   needed
@@ -106,7 +202,8 @@ pub fn Edit.needed(self, spare: Int) -> Frames {
 
 // Returns the shots that are drawn, whether they're seen or not.
 pub fn Edit.shots(self) -> List<Shot> {
-  cells = @tracks.flat_map(bars => line_of(bars).columns).flat_map(column => column)
+  lines = @sheets().flat_map(sheet => sheet.lines)
+  cells = lines.flat_map(line => line.columns).flat_map(column => column)
   Shot.all.filter(shot => cells.any(cell => cell.piece.shot == shot))
 }
 

@@ -1,3 +1,7 @@
+import ./model { Edit }
+import ./reference { Drawn, Reading }
+import ./report
+
 // Lists each clip's shot and the times of its first and last frames, a track at a time.
 fn outline(text: Str) -> Text {
   read(text).tracks
@@ -126,4 +130,103 @@ test "straight cuts never drop or double a frame, at any scale" (
   timeline = read("{numbers}{time}\n{bars}")
   expect timeline.tracks[0].clips.sum(clip => clip.end - clip.start) == time
   expect timeline.seen().by_shot["a"].runs.map(run => (run.start, run.end)) == [(0, time)]
+}
+
+table Damage | text: Str {
+  deleted    | ""
+  space      | " "
+  fill       | "="
+  open       | "["
+  close      | "]"
+  slash      | "/"
+  backslash  | "\\"
+  digit      | "9"
+  zero       | "0"
+  minus      | "-"
+  point      | "."
+  percent    | "%"
+  letter     | "x"
+  tick       | "|"
+  comment    | "#"
+  newline    | "\n"
+  tab        | "\t"
+  accent     | "\u{301}"
+  wide       | "雨"
+  invisible  | "\u{200b}"
+}
+
+fn damaged(text: Str, at: Int, damage: Damage, is_inserted: Bool) -> Text {
+  bytes = text.bytes
+  concat([bytes[..at], damage.text, bytes[if is_inserted { at } else { at + 1 }..]]).utf8_lossy()
+}
+
+// The program has to refuse the line that the reference refuses, or else read the same clips.
+fn expect_same_reading(text: Str) {
+  expected: Reading = match reference.read(text) {
+    :clips(clips) => :clips(clips.sorted_by(clip => clip.level))
+    :refused(line) => :refused(line)
+  }
+
+  expect (text, reading_of(text)) == (text, expected)
+}
+
+fn reading_of(text: Str) -> Reading {
+  timeline = read(text) catch e {
+    expect e.column >= 1
+    return :refused(e.line)
+  }
+
+  _ = report.listing(timeline.seen(), 8)  // Whatever is read mustn't crash the rest.
+  var clips = List<Drawn>()
+  for level, track in timeline.tracks {
+    for clip in track.clips {
+      clips.push(Drawn {
+        level,
+        shot: clip.shot,
+        times: (clip.start, clip.end),
+        fades: (clip.fade_in, clip.fade_out),
+        source: clip.source,
+        speed: clip.speed,
+        is_transparent: clip.is_transparent,
+      })
+    }
+  }
+
+  :clips(clips)
+}
+
+test "a damaged drawing is refused unless it's still exact, and never crashes" (
+  cut: Edit,
+  changes: List<(u16, Damage, Bool)>,
+) {
+  var text = cut.drawing()
+  expect_same_reading(text)
+  for (position, damage, is_inserted) in changes.first_items(3) {
+    at = Int(position) * 7919 % text.size  // Small numbers would mostly land on the first ruler.
+    text = damaged(text, at, damage, is_inserted)
+    expect_same_reading(text)
+  }
+}
+
+// Many of its edges are only exact where they stand, and its clips only just stay above frame 0.
+const whole_format = """
+  # Two reels
+  frame 10        20      36         37     60
+        |.........|.......|..........|------|
+  V2    [//a 7 12.5% \\\\]  [雨 0 -0% ]
+  ==
+  V1      [b 17 -100%//c 1 =========][d 3  ]
+
+  frame 60                      84
+        [e 5 transparent 150%/]
+  V0
+  """
+
+test "every slip of one character is refused unless the drawing is still exact" {
+  expect reading_of(whole_format) is :clips(clips) and clips.size == 6
+  damage = each(Damage.all)
+  is_inserted = each(false, true)
+  for at in 0..whole_format.size {
+    expect_same_reading(damaged(whole_format, at, damage, is_inserted))
+  }
 }

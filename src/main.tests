@@ -148,37 +148,6 @@ test "moving a whole section to the end of an edit changes nothing" (cut: Edit, 
   })
 }
 
-table Damage | text: Str {
-  deleted    | ""
-  space      | " "
-  open       | "["
-  close      | "]"
-  slash      | "/"
-  digit      | "9"
-  minus      | "-"
-  tick       | "|"
-  newline    | "\n"
-  accent     | "\u{301}"
-}
-
-test "a damaged drawing is read or refused, and never crashes" (
-  cut: Edit,
-  changes: List<(u16, Damage)>,
-) {
-  var bytes = copy cut.drawing().bytes
-  for (position, damage) in changes.first_items(3) {
-    at = Int(position) % bytes.size
-    bytes = concat([bytes[..at], damage.text, bytes[at + 1..]])
-  }
-
-  timeline = drawing.read(bytes.utf8_lossy()) catch e {
-    expect e.line >= 1 and e.column >= 1
-    return
-  }
-
-  _ = report.listing(timeline.seen(), 8)
-}
-
 const cut1: [u8] = embed "../examples/cut1.txt"
 const cut2: [u8] = embed "../examples/cut2.txt"
 

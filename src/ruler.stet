@@ -49,9 +49,86 @@ pub spec fn is_in_proportion(left: Mark, right: Mark, column: Int, frame: Int) -
       == (column - left.column) * (right.frame - left.frame)
 }
 
+// Each column between the two marks holds the same whole number of frames.
+pub spec fn is_to_scale(left: Mark, right: Mark) -> Bool {
+  left.column < right.column and (right.frame - left.frame) % (right.column - left.column) == 0
+}
+
+// An edge may be drawn at a number, or between two where the drawing is to scale.
+pub spec fn Ruler.is_exact(self, column: Int) -> Bool {
+  (any mark in @marks { mark.column == column }) or any at in 1..@marks.size {
+    @marks[at - 1].column < column < @marks[at].column and is_to_scale(@marks[at - 1], @marks[at])
+  }
+}
+
+// An edge may be drawn at the column, and stands for this frame.
+pub spec fn Ruler.has_edge(self, column: Int, frame: Int) -> Bool {
+  opaque
+  @is_exact(column)
+    and any at in 1..@marks.size { is_in_proportion(@marks[at - 1], @marks[at], column, frame) }
+}
+
+// One column has one frame, and a column that's further right has a later one.
+pub proof fn edges_rise(
+  ruler: Ruler,
+  column: Int,
+  frame: Int,
+  other_column: Int,
+  other_frame: Int,
+) {
+  require ruler.has_edge(column, frame), ruler.has_edge(other_column, other_frame)
+  claim (column < other_column) == (frame < other_frame)
+  claim (column == other_column) == (frame == other_frame)
+
+  spec marks = ruler.marks
+  prove every at in 1..marks.size, other in 1..marks.size {
+    if is_in_proportion(marks[at - 1], marks[at], column, frame)
+        and is_in_proportion(marks[other - 1], marks[other], other_column, other_frame) {
+      is_same_order(column, other_column, frame, other_frame)
+    }
+  } by {
+    left = marks[at - 1]
+    right = marks[at]
+    other_left = marks[other - 1]
+    other_right = marks[other]
+    keeps_order(left, right, column, frame, left.column, left.frame)
+    keeps_order(left, right, column, frame, right.column, right.frame)
+    keeps_order(
+      other_left, other_right, other_column, other_frame, other_left.column, other_left.frame,
+    )
+    keeps_order(
+      other_left, other_right, other_column, other_frame, other_right.column, other_right.frame,
+    )
+    if at == other {
+      keeps_order(left, right, column, frame, other_column, other_frame)
+    }
+  }
+}
+
+spec fn is_same_order(column: Int, other_column: Int, frame: Int, other_frame: Int) -> Bool {
+  (column < other_column) == (frame < other_frame)
+    and (column == other_column) == (frame == other_frame)
+}
+
+proof fn keeps_order(
+  left: Mark,
+  right: Mark,
+  column: Int,
+  frame: Int,
+  other_column: Int,
+  other_frame: Int,
+) {
+  require left.column < right.column, left.frame < right.frame
+  require is_in_proportion(left, right, column, frame),
+    is_in_proportion(left, right, other_column, other_frame)
+  claim is_same_order(column, other_column, frame, other_frame)
+}
+
 // Returns the frame that begins at the left side of a column. An edge between two marks is only
 // accepted where the drawing is to scale, since elsewhere it's likelier to be a slip.
 pub fn Ruler.frame_at(self, column: Int) -> Frame {
+  claim succeeds == @is_exact(column)
+  claim if succeeds { @has_edge(column, result) }
   claim every mark in @marks {
     if mark.column == column { succeeds and result == mark.frame }
   }

@@ -11,9 +11,30 @@ pub data Mistake { column: Int, message: Text }
 
 pub fn Token.mistake(self, message: Str) -> Mistake { Mistake { column: @column, message } }
 
+// The column after a bracket or some slashes. A word's width is never needed, and may be 0.
+pub spec fn Token.right(self) -> Int {
+  match @kind {
+    :open | :close => @column + 1
+    :slashes => @column + @text.size
+    :word => @column
+  }
+}
+
+// The tokens come from left to right, and none is drawn over another.
+pub spec fn are_in_order(tokens: [Token]) -> Bool {
+  (every token in tokens { token.text.size > 0 }) and every later in 0..tokens.size {
+    every earlier in 0..later { tokens[earlier].right() <= tokens[later].column }
+  }
+}
+
 pub fn split(line: Str) -> List<Token> {
+  claim if succeeds { are_in_order(result) }
+
   var tokens = List<Token>(), column = 0, previous: Kind? = none
   for char in line.chars {
+    invariant are_in_order(tokens), every token in tokens { token.right() <= column }
+    invariant if previous is some(kind) { tokens.last() is some(last) and last.kind == kind }
+
     if is_invisible(char) {
       fail Mistake { column, message: "{describe(char)} can't be lined up, so use plain spaces" }
     }

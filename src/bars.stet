@@ -1,20 +1,32 @@
 // Reads the line of one track: its name, and then its bars.
 import ./clips { Clip, Frame }
 import ./labels
+import ./notation {
+  are_bars, fits, is_drawn, is_reading, one_label, parts_join, reads_part, starts_as_drawn,
+}
 import ./ruler { Ruler }
 import ./timeline { Track }
-import ./tokens { Token }
+import ./tokens { Token, are_in_order }
 
 pub fn read_track(line: [Token], ruler: Ruler) -> Track {
+  proved require are_in_order(line)
+  claim if succeeds { is_reading(result.clips, line, ruler) }
+
   var clips = List<Clip>()
   var at = if line.first()?.kind == :word { 1 } else { 0 }  // The name is only for people.
+  spec first = at
   while line.get(at) is some(open) {
+    invariant first <= at <= line.size, at == first or are_bars(line, first, at)
+    invariant reads_part(clips, line, ruler, first, at)
+
     if open.kind is not :open { fail open.mistake("expected '[', but found '{open.text}'") }
-    rest = line[at + 1..]
-    size = rest.find_where(token => token.kind is :open | :close) else fail unclosed(open)
-    if rest[size].kind is :open { fail unclosed(open) }
-    clips.append(read_bar(open, rest[..size], rest[size], ruler))
-    at += size + 2
+    size = line[at + 1..].find_where(token => token.kind is :open | :close) else fail unclosed(open)
+    close = at + 1 + size
+    if line[close].kind is :open { fail unclosed(open) }
+    bar = read_bar(line, at, close, ruler)
+    proof parts_join(line, ruler, clips, bar, first, at, close + 1)
+    clips.append(bar)
+    at = close + 1
   }
 
   Track { clips }
@@ -22,41 +34,67 @@ pub fn read_track(line: [Token], ruler: Ruler) -> Track {
 
 fn unclosed(open: Token) -> tokens.Mistake { open.mistake("this '[' has no ']'") }
 
-// A bar takes in the columns of both its brackets. So in `][`, one clip ends at the very edge where
-// the next begins, and the cut can't drop or double a frame.
-fn read_bar(open: Token, inside: [Token], close: Token, ruler: Ruler) -> List<Clip> {
-  var start = ruler.frame_at(open.column)
-  end = end_of_bar(close, ruler)
+// Reads the bar between the brackets at `open` and `close`, whose own columns it takes in. So in
+// `][`, one clip ends at the very edge where the next begins.
+fn read_bar(line: [Token], open: Size, close: Size, ruler: Ruler) -> List<Clip> {
+  proved require are_in_order(line), open < close < line.size
+  proved require line[open].kind is :open, line[close].kind is :close
+  proved require every at in open + 1..close { line[at].kind is :word | :slashes }
+  claim if succeeds { are_bars(line, open, close + 1) }
+  claim if succeeds { reads_part(result, line, ruler, open, close + 1) }
+
+  var start = ruler.frame_at(line[open].column)
+  end = end_of_bar(line[close], ruler)
 
   // Slashes that touch a bracket are a fade, which takes in the bracket's column too.
-  var rest = inside, fade_in = 0, fade_out = 0
-  if rest.first() is some(first) and first.kind is :slashes and first.column == open.column + 1 {
-    fade_in = ruler.frame_at(after(first)) - start
-    rest = rest[1..]
+  var first = open + 1, stop = close, fade_in = 0, fade_out = 0
+  if line[first].kind is :slashes and line[first].column == line[open].column + 1 {
+    fade_in = ruler.frame_at(after(line[first])) - start
+    first += 1
   }
 
-  if rest.last() is some(last) and last.kind is :slashes and after(last) == close.column {
-    fade_out = end - ruler.frame_at(last.column)
-    rest = rest[..rest.size - 1]
+  if first < stop
+      and line[stop - 1].kind is :slashes
+      and after(line[stop - 1]) == line[close].column {
+    stop -= 1
+    fade_out = end - ruler.frame_at(line[stop].column)
   }
 
   // Any others are a dissolve, whose columns belong to the clips on both sides.
   var clips = List<Clip>(), edge = open
-  while rest.find_where(token => token.kind is :slashes) is some(at) {
-    slashes = rest[at]
-    if at == 0 or at == rest.size - 1 {
+  spec from = first
+  while line[first..stop].find_where(token => token.kind is :slashes) is some(size) {
+    invariant from <= first <= stop, open <= edge < first, line[first - 1].kind is not :word
+    invariant every at in open + 1..first { fits(line, at) }
+    invariant starts_as_drawn(line, ruler, first, start, fade_in)
+    invariant reads_part(clips, line, ruler, from, first)
+
+    at = first + size
+    slashes = line[at]
+    if at == first or at == stop - 1 {
       fail slashes.mistake("slashes go between two labels, or right against a bracket")
     }
 
-    clips.push(labels.read_clip(edge, rest[..at], start, ruler.frame_at(after(slashes))))
+    clip = Clip {
+      ..labels.read_clip(line[edge], line[first..at], start, ruler.frame_at(after(slashes))),
+      fade_in,
+    }
+
+    prove is_drawn(clip, line, ruler, first, at)
+    proof one_label(line, ruler, clip, first, at)
+    proof parts_join(line, ruler, clips, [clip], from, first, at + 1)
+    clips.push(clip)
     start = ruler.frame_at(slashes.column)
-    edge = slashes
-    rest = rest[at + 1..]
+    fade_in = 0
+    edge = at
+    first = at + 1
   }
 
-  clips.push(labels.read_clip(edge, rest, start, end))
-  clips[0].fade_in = fade_in
-  clips[clips.size - 1].fade_out = fade_out
+  clip = Clip { ..labels.read_clip(line[edge], line[first..stop], start, end), fade_in, fade_out }
+  prove is_drawn(clip, line, ruler, first, stop)
+  proof one_label(line, ruler, clip, first, stop)
+  proof parts_join(line, ruler, clips, [clip], from, first, stop + 1)
+  clips.push(clip)
   clips
 }
 

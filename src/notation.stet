@@ -1,0 +1,156 @@
+// What the line of a track means, as README.md describes it. Only claims use this module.
+import ./clips { Clip }
+import ./labels
+import ./ruler { Ruler, edges_rise }
+import ./tokens { Token, are_in_order }
+
+pub spec fn may_follow(before: Token, after: Token) -> Bool {
+  is_touching = before.right() == after.column
+  match before.kind {
+    :open => after.kind is :word or (after.kind is :slashes and is_touching)
+    :word => after.kind is not :open
+    :slashes => after.kind is :word or (after.kind is :close and is_touching)
+    :close => after.kind is :open
+  }
+}
+
+// The line is a name, which may be left out, and then whole bars.
+pub spec fn is_well_formed(line: [Token]) -> Bool {
+  first = if line.size > 0 and line[0].kind is :word { 1 } else { 0 }
+  first == line.size or are_bars(line, first, line.size)
+}
+
+pub spec fn are_bars(line: [Token], first: Int, stop: Int) -> Bool {
+  0 <= first < stop <= line.size
+    and line[first].kind is :open
+    and line[stop - 1].kind is :close
+    and every at in first + 1..stop { fits(line, at) }
+}
+
+// The token may follow the one before it, and slashes don't fill a whole bar.
+pub spec fn fits(line: [Token], at: Int) -> Bool {
+  1 <= at < line.size
+    and may_follow(line[at - 1], line[at])
+    and not (line[at].kind is :close and fades_in(line, at))
+}
+
+// The words from `first` up to `stop` are the whole label of one clip.
+pub spec fn is_label(line: [Token], first: Int, stop: Int) -> Bool {
+  0 < first < stop < line.size
+    and line[first - 1].kind is not :word
+    and line[stop].kind is not :word
+    and every at in first..stop { line[at].kind is :word }
+}
+
+pub spec fn fades_in(line: [Token], first: Int) -> Bool {
+  2 <= first <= line.size and line[first - 2].kind is :open and line[first - 1].kind is :slashes
+}
+
+pub spec fn fades_out(line: [Token], stop: Int) -> Bool {
+  0 <= stop < line.size - 1 and line[stop].kind is :slashes and line[stop + 1].kind is :close
+}
+
+// A clip takes in the columns of the bracket or the slashes on each side of its label. Slashes
+// against a bracket are a fade, and then it takes in both.
+pub spec fn starts_as_drawn(
+  line: [Token],
+  ruler: Ruler,
+  first: Int,
+  start: Int,
+  fade: Int,
+) -> Bool {
+  0 < first <= line.size
+    and if fades_in(line, first) {
+      ruler.has_edge(line[first - 2].column, start)
+        and ruler.has_edge(line[first - 1].right(), start + fade)
+    } else {
+      ruler.has_edge(line[first - 1].column, start) and fade == 0
+    }
+}
+
+pub spec fn ends_as_drawn(line: [Token], ruler: Ruler, stop: Int, end: Int, fade: Int) -> Bool {
+  0 <= stop < line.size
+    and if fades_out(line, stop) {
+      ruler.has_edge(line[stop + 1].right(), end) and ruler.has_edge(line[stop].column, end - fade)
+    } else {
+      ruler.has_edge(line[stop].right(), end) and fade == 0
+    }
+}
+
+pub spec fn is_drawn(clip: Clip, line: [Token], ruler: Ruler, first: Int, stop: Int) -> Bool {
+  opaque
+  is_label(line, first, stop)
+    and labels.describes(line[first..stop], clip)
+    and starts_as_drawn(line, ruler, first, clip.start, clip.fade_in)
+    and ends_as_drawn(line, ruler, stop, clip.end, clip.fade_out)
+}
+
+// There's a clip for each label, from left to right, and no other.
+pub spec fn is_reading(clips: [Clip], line: [Token], ruler: Ruler) -> Bool {
+  is_well_formed(line) and reads_part(clips, line, ruler, 0, line.size)
+}
+
+pub spec fn reads_part(clips: [Clip], line: [Token], ruler: Ruler, from: Int, to: Int) -> Bool {
+  opaque
+  (every first in from..to, stop in first..to {
+    if is_label(line, first, stop) {
+      any clip in clips { is_drawn(clip, line, ruler, first, stop) }
+    }
+  })
+    and (every clip in clips {
+      any first in from..to, stop in first..to { is_drawn(clip, line, ruler, first, stop) }
+    })
+    and every later in 0..clips.size, earlier in 0..later {
+      clips[earlier].start < clips[later].start
+    }
+}
+
+pub proof fn starts_rise(
+  line: [Token],
+  ruler: Ruler,
+  a: Clip,
+  a_first: Int,
+  a_stop: Int,
+  b: Clip,
+  b_first: Int,
+  b_stop: Int,
+) {
+  require are_in_order(line), a_first < b_first
+  require is_drawn(a, line, ruler, a_first, a_stop), is_drawn(b, line, ruler, b_first, b_stop)
+  claim a.start < b.start
+
+  a_edge = a_first - if fades_in(line, a_first) { 2 } else { 1 }
+  b_edge = b_first - if fades_in(line, b_first) { 2 } else { 1 }
+  edges_rise(ruler, line[a_edge].column, a.start, line[b_edge].column, b.start)
+}
+
+// Two parts of a line that are read one after the other make one part.
+pub proof fn parts_join(
+  line: [Token],
+  ruler: Ruler,
+  left: [Clip],
+  right: [Clip],
+  from: Int,
+  middle: Int,
+  to: Int,
+) {
+  require are_in_order(line), 0 <= from <= middle <= to <= line.size
+  require from == middle or middle == to or line[middle - 1].kind is not :word
+  require reads_part(left, line, ruler, from, middle), reads_part(right, line, ruler, middle, to)
+  claim reads_part(left + right, line, ruler, from, to)
+
+  prove every a in left, b in right { a.start < b.start } by {
+    prove every a_first in from..middle, a_stop in a_first..middle, b_first in middle..to, b_stop in b_first..to {
+      if is_drawn(a, line, ruler, a_first, a_stop) and is_drawn(b, line, ruler, b_first, b_stop) {
+        a.start < b.start
+      }
+    } by {
+      starts_rise(line, ruler, a, a_first, a_stop, b, b_first, b_stop)
+    }
+  }
+}
+
+pub proof fn one_label(line: [Token], ruler: Ruler, clip: Clip, first: Int, stop: Int) {
+  require is_drawn(clip, line, ruler, first, stop)
+  claim reads_part([clip], line, ruler, first, stop + 1)
+}

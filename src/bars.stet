@@ -2,7 +2,8 @@
 import ./clips { Clip, Frame }
 import ./labels
 import ./notation {
-  are_bars, fits, is_drawn, is_reading, one_label, parts_join, reads_part, starts_as_drawn,
+  are_bars, edges_are_exact, fits, is_drawn, is_label, is_readable, is_reading, label_is_valid,
+  one_label, parts_join, reads_part, starts_as_drawn,
 }
 import ./ruler { Ruler }
 import ./timeline { Track }
@@ -10,6 +11,7 @@ import ./tokens { Token, are_in_order }
 
 pub fn read_track(line: [Token], ruler: Ruler) -> Track {
   proved require are_in_order(line)
+  claim succeeds == is_readable(line, ruler)
   claim if succeeds { is_reading(result.clips, line, ruler) }
 
   var clips = List<Clip>()
@@ -42,7 +44,16 @@ fn read_bar(line: [Token], open: Size, close: Size, ruler: Ruler) -> List<Clip> 
   proved require every at in open + 1..close { line[at].kind is :word | :slashes }
   claim if succeeds { are_bars(line, open, close + 1) }
   claim if succeeds { reads_part(result, line, ruler, open, close + 1) }
+  claim if is_readable(line, ruler) { succeeds }
 
+  prove if is_readable(line, ruler) {
+    every at in open + 1..=close { fits(line, at) }
+  }
+
+  proof edges_are_exact(line, ruler, open)
+  proof edges_are_exact(line, ruler, open + 1)
+  proof edges_are_exact(line, ruler, close - 1)
+  proof edges_are_exact(line, ruler, close)
   var start = ruler.frame_at(line[open].column)
   end = end_of_bar(line[close], ruler)
 
@@ -75,11 +86,10 @@ fn read_bar(line: [Token], open: Size, close: Size, ruler: Ruler) -> List<Clip> 
       fail slashes.mistake("slashes go between two labels, or right against a bracket")
     }
 
-    clip = Clip {
-      ..labels.read_clip(line[edge], line[first..at], start, ruler.frame_at(after(slashes))),
-      fade_in,
-    }
-
+    proof edges_are_exact(line, ruler, at)
+    dissolved = ruler.frame_at(after(slashes))
+    proof label_is_valid(line, ruler, first, at, start, fade_in, dissolved, 0)
+    clip = Clip { ..labels.read_clip(line[edge], line[first..at], start, dissolved), fade_in }
     prove is_drawn(clip, line, ruler, first, at)
     proof one_label(line, ruler, clip, first, at)
     proof parts_join(line, ruler, clips, [clip], from, first, at + 1)
@@ -90,6 +100,8 @@ fn read_bar(line: [Token], open: Size, close: Size, ruler: Ruler) -> List<Clip> 
     first = at + 1
   }
 
+  prove if is_readable(line, ruler) { is_label(line, first, stop) }
+  proof label_is_valid(line, ruler, first, stop, start, fade_in, end, fade_out)
   clip = Clip { ..labels.read_clip(line[edge], line[first..stop], start, end), fade_in, fade_out }
   prove is_drawn(clip, line, ruler, first, stop)
   proof one_label(line, ruler, clip, first, stop)

@@ -1,7 +1,9 @@
 // The brief's rules about cuts and dissolves. They hold for any `is_reading` of a line, which is
 // what bars.read_track is proved to return.
 import ./clips { Clip }
-import ./notation { fades_in, fades_out, fits, is_drawn, is_label, is_reading }
+import ./notation {
+  fades_in, fades_out, fits, is_drawn, is_label, is_reading, label_start, label_stop,
+}
 import ./ruler { Ruler, edges_rise }
 import ./timeline { Timeline, both_shots_of_a_dissolve_are_seen, is_hidden }
 import ./tokens { Token, are_in_order }
@@ -99,36 +101,6 @@ pub proof fn a_straight_cut_never_drops_or_doubles(
 
 spec fn left_edge(line: [Token], first: Int) -> Int {
   line.get(first - if fades_in(line, first) { 2 } else { 1 })?.column else 0
-}
-
-spec fn label_start(line: [Token], stop: Int) -> Int {
-  claim if 0 <= stop <= line.size {
-    0 <= result <= stop
-      and (result == 0 or line[result - 1].kind is not :word)
-      and every at in result..stop { line[at].kind is :word }
-  }
-
-  if 0 < stop <= line.size and line[stop - 1].kind is :word {
-    label_start(line, stop - 1)
-  } else {
-    stop
-  }
-}
-
-spec fn label_stop(line: [Token], first: Int) -> Int {
-  claim if 0 <= first <= line.size {
-    first <= result <= line.size
-      and (result == line.size or line[result].kind is not :word)
-      and every at in first..result { line[at].kind is :word }
-  }
-
-  decreases line.size - first
-
-  if 0 <= first < line.size and line[first].kind is :word {
-    label_stop(line, first + 1)
-  } else {
-    first
-  }
 }
 
 spec fn clip_of(line: [Token], ruler: Ruler, clips: [Clip], first: Int, stop: Int) -> Int {

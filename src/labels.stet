@@ -11,7 +11,7 @@ type Percent = Decimal(4)
 // nothing else. It doesn't play back past frame 0.
 pub spec fn describes(words: [Token], clip: Clip) -> Bool {
   words.size >= 2
-    and unicode.nfc(words[0].text) == clip.shot
+    and (if unicode.nfc(words[0].text) returns name { name == clip.shot })
     and words[1].text.parse_digits(10) == clip.source
     and clip.is_transparent == (any at in 2..words.size { words[at].text == "transparent" })
     and gives_speed(words, clip.speed)

@@ -105,6 +105,117 @@ pub spec fn reads_part(clips: [Clip], line: [Token], ruler: Ruler, from: Int, to
     }
 }
 
+// The line has to be accepted: its bars are whole, and each label and its edges give an exact clip.
+pub spec fn is_readable(line: [Token], ruler: Ruler) -> Bool {
+  is_well_formed(line) and every first in 0..line.size, stop in first..line.size {
+    if is_label(line, first, stop) {
+      any clip: Clip { is_drawn(clip, line, ruler, first, stop) }
+    }
+  }
+}
+
+pub spec fn label_start(line: [Token], stop: Int) -> Int {
+  claim if 0 <= stop <= line.size {
+    0 <= result <= stop
+      and (result == 0 or line[result - 1].kind is not :word)
+      and every at in result..stop { line[at].kind is :word }
+  }
+
+  if 0 < stop <= line.size and line[stop - 1].kind is :word {
+    label_start(line, stop - 1)
+  } else {
+    stop
+  }
+}
+
+pub spec fn label_stop(line: [Token], first: Int) -> Int {
+  claim if 0 <= first <= line.size {
+    first <= result <= line.size
+      and (result == line.size or line[result].kind is not :word)
+      and every at in first..result { line[at].kind is :word }
+  }
+
+  decreases line.size - first
+
+  if 0 <= first < line.size and line[first].kind is :word {
+    label_stop(line, first + 1)
+  } else {
+    first
+  }
+}
+
+pub proof fn edges_are_exact(line: [Token], ruler: Ruler, at: Int) {
+  require 0 <= at < line.size
+  claim if is_readable(line, ruler)
+      and (line[at].kind is :open or (line[at].kind is :slashes and not fades_in(line, at + 1))) {
+    ruler.is_exact(line[at].column)
+  }
+
+  claim if is_readable(line, ruler)
+      and (line[at].kind is :close or (line[at].kind is :slashes and not fades_out(line, at))) {
+    ruler.is_exact(line[at].right())
+  }
+
+  if is_readable(line, ruler) and line[at].kind is not :word {
+    if line[at].kind is not :close {
+      prove fits(line, at + 1)
+      if not fades_out(line, at) {
+        prove if line[at + 1].kind is :slashes { fits(line, at + 2) }
+        first = at + if line[at + 1].kind is :slashes { 2 } else { 1 }
+        prove is_label(line, first, label_stop(line, first))
+      }
+    }
+
+    if line[at].kind is not :open {
+      prove fits(line, at)
+      if not fades_in(line, at + 1) {
+        prove fits(line, at - 1)
+        stop = at - if line[at - 1].kind is :slashes { 1 } else { 0 }
+        prove is_label(line, label_start(line, stop), stop)
+      }
+    }
+  }
+}
+
+pub proof fn label_is_valid(
+  line: [Token],
+  ruler: Ruler,
+  first: Int,
+  stop: Int,
+  start: Int,
+  fade_in: Int,
+  end: Int,
+  fade_out: Int,
+) {
+  claim if is_readable(line, ruler)
+      and is_label(line, first, stop)
+      and starts_as_drawn(line, ruler, first, start, fade_in)
+      and ends_as_drawn(line, ruler, stop, end, fade_out) {
+    any clip: Clip {
+      clip.start == start and clip.end == end and labels.describes(line[first..stop], clip)
+    }
+  }
+
+  if is_label(line, first, stop)
+      and starts_as_drawn(line, ruler, first, start, fade_in)
+      and ends_as_drawn(line, ruler, stop, end, fade_out) {
+    left = line[first - if fades_in(line, first) { 2 } else { 1 }].column
+    right = line[stop + Int(fades_out(line, stop))].right()
+    prove if is_readable(line, ruler) {
+      any clip: Clip { is_drawn(clip, line, ruler, first, stop) }
+    }
+
+    prove every clip: Clip {
+      if is_drawn(clip, line, ruler, first, stop) {
+        clip.start == start and clip.end == end and labels.describes(line[first..stop], clip)
+      }
+    } by {
+      edges_rise(ruler, left, start, left, clip.start)
+      edges_rise(ruler, right, end, right, clip.end)
+    }
+  }
+}
+
 pub proof fn starts_rise(
   line: [Token],
   ruler: Ruler,

@@ -1,7 +1,9 @@
 // Reads a timeline from the text that it's drawn in.
 import ./bars
+import ./notation
 import ./ruler { Ruler, is_ticks }
-import ./timeline { Timeline, Track }
+import ./sections { is_joined, joining_keeps_sections_apart }
+import ./timeline { Timeline, Track, shows }
 import ./tokens { Mistake }
 
 // Lines and columns count from 1 here, as they do in an editor.
@@ -11,7 +13,10 @@ type Reader {
   ruler: Ruler? = none,
   tracks: List<Track> = [],
   level: Size = 0,  // How many tracks have been drawn under the latest ruler.
+  section: ProofOnly<List<Track>> = proof_only([]),  // Those tracks, as they were drawn.
 }
+  claim @section.size == @level and @level <= @tracks.size
+  claim if @ruler is some(ruler) { is_joined(@tracks, @section, ruler) } else { @tracks.size == 0 }
 
 pub fn read(text: Str) -> Timeline {
   var reader = Reader {}
@@ -38,11 +43,21 @@ fn Reader.read_line(edit self, line: Str) {
   }
 
   ruler = @ruler else fail first.mistake(no_ruler)
-  if is_ticks(line) { ruler.check_ticks(line) } else { @add_track(bars.read_track(words, ruler)) }
+  if is_ticks(line) {
+    ruler.check_ticks(line)
+    return
+  }
+
+  track = bars.read_track(words, ruler)
+  proof notation.clips_are_on_the_ruler(words, ruler, track.clips)
+  @add_track(track)
 }
 
 // A long edit is drawn in sections, one below another, each with its own ruler.
 fn Reader.start_section(edit self, take ruler: Ruler) {
+  claim @tracks == old @tracks
+  claim if succeeds { @section.size == 0 and @ruler == old ruler }
+
   first = ruler.marks[0]
   if @ruler is some(above) and above.marks.last() is some(last) and first.frame < last.frame {
     fail Mistake {
@@ -53,14 +68,35 @@ fn Reader.start_section(edit self, take ruler: Ruler) {
 
   @ruler = ruler
   @level = 0
+  @section = proof_only([])
 }
 
 // Sections never share a frame, so their tracks can be joined by position, whatever their names.
 fn Reader.add_track(edit self, take track: Track) {
+  proved require @ruler is some(ruler)
+    and every clip in track.clips { ruler.start() <= clip.start and clip.end <= ruler.end() }
+  claim @section == old @section + [old track]
+
+  // Only the tracks above it in its own section hide the new one, and it hides nothing that was
+  // seen.
+  claim every shot: Text, frame: Int {
+    Timeline { tracks: @tracks }.reaches_screen(shot, frame)
+      == (Timeline { tracks: old @tracks }.reaches_screen(shot, frame)
+        or any clip in (old track).clips { shows(clip, old @section, shot, frame) })
+  }
+
+  spec before = @tracks
+  spec added = track
+  spec above = @section
+  @section = proof_only(@section + [track])
   if @level < @tracks.size {
     @tracks[@level].clips.append(track.clips)
   } else {
     @tracks.push(track)
+  }
+
+  proof if @ruler is some(ruler) {
+    joining_keeps_sections_apart(before, @tracks, above, added, ruler)
   }
 
   @level += 1

@@ -2,7 +2,7 @@
 // what bars.read_track is proved to return.
 import ./clips { Clip }
 import ./notation {
-  fades_in, fades_out, fits, is_drawn, is_label, is_reading, label_start, label_stop,
+  fits, is_drawn, is_label, is_reading, label_start, label_stop, left_edge, right_edge,
 }
 import ./ruler { Ruler, edges_rise }
 import ./timeline { Timeline, both_shots_of_a_dissolve_are_seen, is_hidden }
@@ -64,13 +64,7 @@ pub proof fn a_straight_cut_never_drops_or_doubles(
       }
     } by {
       if first < before_first {
-        edges_rise(
-          ruler,
-          line[stop + Int(fades_out(line, stop))].right(),
-          clips[other].end,
-          line[at].column,
-          cut,
-        )
+        edges_rise(ruler, right_edge(line, stop), clips[other].end, line[at].column, cut)
       } else if first > after_first {
         notation.starts_rise(
           line,
@@ -99,10 +93,6 @@ pub proof fn a_straight_cut_never_drops_or_doubles(
   prove is_only_clip(clips, before, cut - 1), is_only_clip(clips, after, cut)
 }
 
-spec fn left_edge(line: [Token], first: Int) -> Int {
-  line.get(first - if fades_in(line, first) { 2 } else { 1 })?.column else 0
-}
-
 spec fn clip_of(line: [Token], ruler: Ruler, clips: [Clip], first: Int, stop: Int) -> Int {
   claim if is_reading(clips, line, ruler) and is_label(line, first, stop) {
     0 <= result < clips.size and is_drawn(clips[result], line, ruler, first, stop)
@@ -115,13 +105,7 @@ proof fn has_frames(line: [Token], ruler: Ruler, clip: Clip, first: Int, stop: I
   require are_in_order(line), is_drawn(clip, line, ruler, first, stop)
   claim clip.start < clip.end
 
-  edges_rise(
-    ruler,
-    left_edge(line, first),
-    clip.start,
-    line[stop + Int(fades_out(line, stop))].right(),
-    clip.end,
-  )
+  edges_rise(ruler, left_edge(line, first), clip.start, right_edge(line, stop), clip.end)
 }
 
 // Two labels have slashes between them, which are drawn from the frame `begins` up to `ends`. At
@@ -156,13 +140,7 @@ pub proof fn a_drawn_dissolve_shows_both_shots(
   incoming = clips[clip_of(line, ruler, clips, slashes + 1, stop)]
   notation.starts_rise(line, ruler, outgoing, first, slashes, incoming, slashes + 1, stop)
   edges_rise(ruler, line[slashes].column, incoming.start, line[slashes].right(), outgoing.end)
-  edges_rise(
-    ruler,
-    line[slashes].right(),
-    outgoing.end,
-    line[stop + Int(fades_out(line, stop))].right(),
-    incoming.end,
-  )
+  edges_rise(ruler, line[slashes].right(), outgoing.end, right_edge(line, stop), incoming.end)
   prove outgoing.start < incoming.start < outgoing.end < incoming.end
   prove every time in incoming.start..outgoing.end {
     if not is_hidden(timeline.tracks[..level], time) {

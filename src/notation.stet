@@ -1,7 +1,7 @@
 // What the line of a track means, as README.md describes it. Only claims use this module.
 import ./clips { Clip }
 import ./labels
-import ./ruler { Ruler, edges_rise }
+import ./ruler { Ruler, edge_is_on_the_ruler, edges_rise }
 import ./tokens { Token, are_in_order }
 
 pub spec fn may_follow(before: Token, after: Token) -> Bool {
@@ -114,6 +114,14 @@ pub spec fn is_readable(line: [Token], ruler: Ruler) -> Bool {
   }
 }
 
+pub spec fn left_edge(line: [Token], first: Int) -> Int {
+  line.get(first - if fades_in(line, first) { 2 } else { 1 })?.column else 0
+}
+
+pub spec fn right_edge(line: [Token], stop: Int) -> Int {
+  line.get(stop + if fades_out(line, stop) { 1 } else { 0 })?.right() else 0
+}
+
 pub spec fn label_start(line: [Token], stop: Int) -> Int {
   claim if 0 <= stop <= line.size {
     0 <= result <= stop
@@ -199,8 +207,8 @@ pub proof fn label_is_valid(
   if is_label(line, first, stop)
       and starts_as_drawn(line, ruler, first, start, fade_in)
       and ends_as_drawn(line, ruler, stop, end, fade_out) {
-    left = line[first - if fades_in(line, first) { 2 } else { 1 }].column
-    right = line[stop + Int(fades_out(line, stop))].right()
+    left = left_edge(line, first)
+    right = right_edge(line, stop)
     prove if is_readable(line, ruler) {
       any clip: Clip { is_drawn(clip, line, ruler, first, stop) }
     }
@@ -230,9 +238,7 @@ pub proof fn starts_rise(
   require is_drawn(a, line, ruler, a_first, a_stop), is_drawn(b, line, ruler, b_first, b_stop)
   claim a.start < b.start
 
-  a_edge = a_first - if fades_in(line, a_first) { 2 } else { 1 }
-  b_edge = b_first - if fades_in(line, b_first) { 2 } else { 1 }
-  edges_rise(ruler, line[a_edge].column, a.start, line[b_edge].column, b.start)
+  edges_rise(ruler, left_edge(line, a_first), a.start, left_edge(line, b_first), b.start)
 }
 
 // Two parts of a line that are read one after the other make one part.
@@ -264,4 +270,18 @@ pub proof fn parts_join(
 pub proof fn one_label(line: [Token], ruler: Ruler, clip: Clip, first: Int, stop: Int) {
   require is_drawn(clip, line, ruler, first, stop)
   claim reads_part([clip], line, ruler, first, stop + 1)
+}
+
+pub proof fn clips_are_on_the_ruler(line: [Token], ruler: Ruler, clips: [Clip]) {
+  require is_reading(clips, line, ruler)
+  claim every clip in clips { ruler.start() <= clip.start and clip.end <= ruler.end() }
+
+  prove every clip in clips, first in 0..line.size, stop in first..line.size {
+    if is_drawn(clip, line, ruler, first, stop) {
+      ruler.start() <= clip.start and clip.end <= ruler.end()
+    }
+  } by {
+    edge_is_on_the_ruler(ruler, left_edge(line, first), clip.start)
+    edge_is_on_the_ruler(ruler, right_edge(line, stop), clip.end)
+  }
 }

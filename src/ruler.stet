@@ -105,6 +105,26 @@ pub proof fn edges_rise(
   }
 }
 
+pub spec fn Ruler.start(self) -> Int { @marks[0].frame }
+pub spec fn Ruler.end(self) -> Int { @marks[@marks.size - 1].frame }
+
+pub proof fn edge_is_on_the_ruler(ruler: Ruler, column: Int, frame: Int) {
+  require ruler.has_edge(column, frame)
+  claim ruler.start() <= frame <= ruler.end()
+
+  spec marks = ruler.marks
+  prove every at in 1..marks.size {
+    if is_in_proportion(marks[at - 1], marks[at], column, frame) {
+      ruler.start() <= frame <= ruler.end()
+    }
+  } by {
+    left = marks[at - 1]
+    right = marks[at]
+    keeps_order(left, right, column, frame, left.column, left.frame)
+    keeps_order(left, right, column, frame, right.column, right.frame)
+  }
+}
+
 spec fn is_same_order(column: Int, other_column: Int, frame: Int, other_frame: Int) -> Bool {
   (column < other_column) == (frame < other_frame)
     and (column == other_column) == (frame == other_frame)

@@ -55,7 +55,46 @@ fn add_span(edit runs: List<Span>, span: Span) {
   }
 }
 
-pub fn FrameSet.count(self) -> Int { @runs.sum(run => run.size()) }
+// Counts the frames one at a time.
+pub spec fn count_between(spans: [Span], start: Int, end: Int) -> Int {
+  range_list(start, max(start, end)).count(frame => covers(spans, frame))
+}
+
+pub spec fn are_between(spans: [Span], start: Int, end: Int) -> Bool {
+  every span in spans { start <= span.start and span.end <= end }
+}
+
+pub fn FrameSet.count(self) -> Int {
+  claim every start: Int, end: Int {
+    if are_between(@runs, start, end) { result == count_between(@runs, start, end) }
+  } by {
+    sizes_add_up(@runs, start, end)
+  }
+
+  @runs.sum(run => run.size())
+}
+
+proof fn sizes_add_up(runs: [Span], start: Int, end: Int) {
+  require are_runs(runs), are_between(runs, start, end)
+  claim count_between(runs, start, end) == runs.sum(run => run.end - run.start)
+  decreases runs.size
+
+  if runs.last() is some(last) {
+    rest = runs[..runs.size - 1]
+    sizes_add_up(rest, start, last.start)
+    count_same(
+      range_list(start, last.start),
+      frame => covers(runs, frame),
+      frame => covers(rest, frame),
+    )
+    prove count_between(runs, last.start, last.end) == last.end - last.start
+    prove count_between(runs, last.end, end) == 0
+    prove count_between(runs, start, last.end)
+      == count_between(runs, start, last.start) + count_between(runs, last.start, last.end)
+    prove count_between(runs, start, end)
+      == count_between(runs, start, last.end) + count_between(runs, last.end, end)
+  }
+}
 
 // Returns the parts of the span that aren't in the set.
 pub fn FrameSet.gaps_in(self, span: Span) -> List<Span> {

@@ -1,5 +1,5 @@
 // A set of source frames for each shot.
-import ./frames { FrameSet, Span, covers }
+import ./frames { FrameSet, Span, are_between, count_between, covers }
 
 pub data ShotFrames { by_shot: Map<Text, FrameSet> }
 
@@ -23,7 +23,15 @@ pub fn ShotFrames.of(spans: Map<Text, List<Span>>) -> ShotFrames {
 
 pub fn ShotFrames.names(self) -> List<Text> { @by_shot.keys().sorted() }
 
-pub fn ShotFrames.count(self) -> Int { @by_shot.map((_, set) => set.count()).sum() }
+pub fn ShotFrames.count(self) -> Int {
+  claim every start: Int, end: Int {
+    if every _, set in @by_shot { are_between(set.runs, start, end) } {
+      result == @by_shot.values().sum(set => count_between(set.runs, start, end))
+    }
+  }
+
+  @by_shot.map((_, set) => set.count()).sum()
+}
 
 // Spare frames go by which source frames are seen, and not by where the bars end. Otherwise moving
 // a shot, or cutting it in two, could change them.

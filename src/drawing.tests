@@ -68,6 +68,8 @@ test "a mistake is reported with its line and column" {
   expect complaint("V1    [a 1                 ]")
     == "2:28: this edge is after the ruler's last number"
   expect complaint("V1\t[a 1  ]") == "2:3: a tab can't be lined up, so use plain spaces"
+  expect complaint("V1    [👍🏽 1]")
+    == "2:10: an emoji's skin tone can't be lined up, so use plain spaces"
 }
 
 test "a drawing begins with a ruler" {

@@ -28,6 +28,7 @@ pub fn read(text: Str) -> Reading {
     plain = line.replace("=", " ").replace("\\", "/")
     {
       insist(line.chars.all(c => unicode.is_printable(c) and not unicode.is_default_ignorable(c)))
+      insist(not line.chars.any(c => "🏻🏼🏽🏾🏿".contains("{c}")))
       if plain.is_blank() { continue }
       if plain.replace("[", " [").words().first() == "frame" {
         next = read_ruler(plain)

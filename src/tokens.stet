@@ -35,7 +35,7 @@ pub fn split(line: Str) -> List<Token> {
     invariant are_in_order(tokens), every token in tokens { token.right() <= column }
     invariant if previous is some(kind) { tokens.last() is some(last) and last.kind == kind }
 
-    if is_invisible(char) {
+    if is_invisible(char) or is_skin_tone(char) {
       fail Mistake { column, message: "{describe(char)} can't be lined up, so use plain spaces" }
     }
 
@@ -69,6 +69,12 @@ fn is_invisible(char: Char) -> Bool {
   not unicode.is_printable(char) or unicode.is_default_ignorable(char)
 }
 
+// Some screens draw it as part of the emoji before it and some beside that, so its width is a
+// guess.
+fn is_skin_tone(char: Char) -> Bool { char is '\u{1f3fb}'..='\u{1f3ff}' }
+
 fn describe(char: Char) -> Text {
-  if char == '\t' { "a tab" } else { "the invisible character U+{Int(char).hex(4).upper_ascii()}" }
+  if char == '\t' { return "a tab" }
+  if is_skin_tone(char) { return "an emoji's skin tone" }
+  "the invisible character U+{Int(char).hex(4).upper_ascii()}"
 }

@@ -17,3 +17,14 @@ test "tabs and invisible characters are refused" {
 }
 
 expect columns(`[a 1///b 2\\]`).join(" ") == `0:[ 1:a 3:1 4:/// 7:b 9:2 10:\\ 12:]`
+
+// Some screens draw a thumb with a skin tone in two columns, and some in four.
+test "a character that may join the one before it in one picture is refused" {
+  before = each("a", "👍", "☝", "🇫")
+  for code in 0..0x20000 {
+    char = Char.of(u32(code)) else continue
+    text = "{before}{char}"
+    tokens = split("{text}]") catch _ { continue }
+    expect (code, tokens[tokens.size - 1].column) == (code, unicode.display_width(text))
+  }
+}

@@ -105,6 +105,23 @@ test "the track below is seen throughout a dissolve to a transparent clip" {
   expect seen_over_plate("V2    [a 0 ///b 0 transparent]") == "a 0-7; b 0-18; plate 5-29"
 }
 
+test "an opaque clip above hides both shots of a dissolve" {
+  seen = read("""
+    frame 0                   20
+    V2          [top 0 ]
+    V1    [a 0    ////b 0    ]
+    """)
+    .seen()
+  expect seen.by_shot["a"].runs.map(run => (run.start, run.end)) == [(0, 6)]
+  expect seen.by_shot["b"].runs.map(run => (run.start, run.end)) == [(6, 12)]
+}
+
+test "a clip that plays back past frame 0 is refused, even where it's hidden" {
+  expect complaint("V2    [top 0     ]\nV1    [a 10 -100%]")
+    == "3:10: this clip plays back past frame 0, to -1"
+  expect complaint("V2    [top 0     ]\nV1    [a 11 -100%]") == "nothing"
+}
+
 test "slashes that are neither a dissolve nor a fade are refused" {
   stray = "slashes go between two labels, or right against a bracket"
   expect complaint("V1    [ //a 1 ]") == "2:9: {stray}"

@@ -18,6 +18,7 @@ test "speeds are read exactly" {
   expect labeled("a 1 100.1001%").speed == 1_001_001
   expect labeled("a 9 -100%").speed == -1_000_000
   expect labeled("a 1 0%").speed == 0
+  expect labeled("a 1 {each("+50%", "50.%", "50.00000%", "5e1%")}").speed == 500_000
   expect labeled("a 1 100000%").speed == max_speed
 }
 

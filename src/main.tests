@@ -77,6 +77,18 @@ test "shots that are moved, split, reversed or put on another track make no new 
   })
 }
 
+test "shots are matched by name, and printed in the order of their bytes" with scenarios {
+  with_tool(() => {
+    scenarios.write_file("earlier", "frame 0    5    10\nV1    [\u{e9} 1][a 1]")
+    later = "frame 0    5    10   15   20\nV1    [e\u{301} 1][b 1][A 1][B 1]"
+    expect row_names(run_command("list -", input: later).stdout)
+        .filter(row => row.ends_with("seen"))
+      == ["A seen", "B seen", "b seen", "\u{e9} seen"]
+    expect row_names(run_command("compare earlier -", input: later).stdout)
+      == ["A new", "A new+seen", "B new", "B new+seen", "a unneeded", "b new", "b new+seen"]
+  })
+}
+
 test "a bad timeline exits with 1, and a bad command line or a missing file with 2" with scenarios {
   with_tool(() => {
     expect run_command("list -", input: "frame 0    5\nV1    [a 1")

@@ -36,5 +36,10 @@ expect_text err 'broken:3:7:'
 expect_exit 2 "$PROGRAM" list missing
 expect_text err 'no such file or folder'
 
+if [ -c /dev/full ]; then
+  expect_exit 3 sh -c '"$PROGRAM" list first > /dev/full'
+  expect_text err 'the output is incomplete'
+fi
+
 expect_exit 0 "$PROGRAM" --help
 expect_text out usage

@@ -19,7 +19,7 @@ pub fn read_track(line: [Token], ruler: Ruler) -> Track {
   spec first = at
   while line.get(at) is some(open) {
     invariant first <= at <= line.size, at == first or are_bars(line, first, at)
-    invariant reads_part(clips, line, ruler, first, at)
+    invariant reads_part(clips, line, ruler, first, at)  // Each label so far has its clip.
 
     if open.kind is not :open { fail open.mistake("expected '[', but found '{open.text}'") }
     size = line[at + 1..].find_where(token => token.kind is :open | :close) else fail unclosed(open)
@@ -77,8 +77,10 @@ fn read_bar(line: [Token], open: Size, close: Size, ruler: Ruler) -> List<Clip> 
   while line[first..stop].find_where(token => token.kind is :slashes) is some(size) {
     invariant from <= first <= stop, open <= edge < first, line[first - 1].kind is not :word
     invariant every at in open + 1..first { fits(line, at) }
-    invariant starts_as_drawn(line, ruler, first, start, fade_in)
-    invariant reads_part(clips, line, ruler, from, first)
+
+    // Each label so far has its clip, and the next one's left edge has been read.
+    invariant reads_part(clips, line, ruler, from, first),
+      starts_as_drawn(line, ruler, first, start, fade_in)
 
     at = first + size
     slashes = line[at]
@@ -90,7 +92,6 @@ fn read_bar(line: [Token], open: Size, close: Size, ruler: Ruler) -> List<Clip> 
     dissolved = ruler.frame_at(after(slashes))
     proof label_is_valid(line, ruler, first, at, start, fade_in, dissolved, 0)
     clip = Clip { ..labels.read_clip(line[edge], line[first..at], start, dissolved), fade_in }
-    prove is_drawn(clip, line, ruler, first, at)
     proof one_label(line, ruler, clip, first, at)
     proof parts_join(line, ruler, clips, [clip], from, first, at + 1)
     clips.push(clip)
@@ -104,7 +105,6 @@ fn read_bar(line: [Token], open: Size, close: Size, ruler: Ruler) -> List<Clip> 
   proof label_is_valid(line, ruler, first, stop, start, fade_in, end, fade_out)
   clip = Clip { ..labels.read_clip(line[edge], line[first..stop], start, end), fade_in, fade_out }
   prove is_drawn(clip, line, ruler, first, stop)
-  proof one_label(line, ruler, clip, first, stop)
   proof parts_join(line, ruler, clips, [clip], from, first, stop + 1)
   clips.push(clip)
   clips

@@ -36,10 +36,6 @@ pub proof fn a_straight_cut_never_drops_or_doubles(
       and is_only_clip(clips, after, clips[after].start)
   }
 
-  prove fits(line, at - 1) and fits(line, at + 1)
-  prove if line[at - 2].kind is :slashes { fits(line, at - 2) }
-  prove if line[at + 1].kind is :slashes { fits(line, at + 2) }
-
   before_stop = at - if line[at - 2].kind is :slashes { 2 } else { 1 }
   before_first = label_start(line, before_stop)
   after_first = at + if line[at + 1].kind is :slashes { 2 } else { 1 }
@@ -48,13 +44,12 @@ pub proof fn a_straight_cut_never_drops_or_doubles(
   before = clip_of(line, ruler, clips, before_first, before_stop)
   after = clip_of(line, ruler, clips, after_first, after_stop)
   cut = clips[after].start
-  prove is_drawn(clips[before], line, ruler, before_first, before_stop)
-  prove is_drawn(clips[after], line, ruler, after_first, after_stop)
-  prove ruler.has_edge(line[at].column, cut)
   edges_rise(ruler, line[at].column, cut, line[at].column, clips[before].end)
-  prove clips[before].end == cut
+  prove clips[before].end == cut  // The right side of the ']' is the left side of the '['.
   has_frames(line, ruler, clips[before], before_first, before_stop)
   has_frames(line, ruler, clips[after], after_first, after_stop)
+
+  // Every other clip keeps clear of the cut.
   prove every other in 0..clips.size {
     (other == before or other == after or clips[other].end < cut or cut < clips[other].start)
   } by {
@@ -77,7 +72,6 @@ pub proof fn a_straight_cut_never_drops_or_doubles(
           stop,
         )
       } else {
-        prove first == before_first or first == after_first
         same = if first == before_first { before } else { after }
         edges_rise(
           ruler,
@@ -134,14 +128,11 @@ pub proof fn a_drawn_dissolve_shows_both_shots(
       and are_both_seen(timeline, level, outgoing, incoming)
   }
 
-  prove fits(line, slashes), fits(line, slashes + 1)
-
   outgoing = clips[clip_of(line, ruler, clips, first, slashes)]
   incoming = clips[clip_of(line, ruler, clips, slashes + 1, stop)]
   notation.starts_rise(line, ruler, outgoing, first, slashes, incoming, slashes + 1, stop)
   edges_rise(ruler, line[slashes].column, incoming.start, line[slashes].right(), outgoing.end)
   edges_rise(ruler, line[slashes].right(), outgoing.end, right_edge(line, stop), incoming.end)
-  prove outgoing.start < incoming.start < outgoing.end < incoming.end
   prove every time in incoming.start..outgoing.end {
     if not is_hidden(timeline.tracks[..level], time) {
       timeline.reaches_screen(outgoing.shot, outgoing.shown_at(time))
@@ -150,8 +141,6 @@ pub proof fn a_drawn_dissolve_shows_both_shots(
   } by {
     both_shots_of_a_dissolve_are_seen(timeline, level, outgoing, incoming, time)
   }
-
-  prove are_both_seen(timeline, level, outgoing, incoming)
 }
 
 pub spec fn are_both_seen(timeline: Timeline, level: Int, outgoing: Clip, incoming: Clip) -> Bool {

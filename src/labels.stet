@@ -57,9 +57,7 @@ pub fn read_clip(edge: Token, words: [Token], start: Frame, end: Frame) -> Clip 
   var clip = Clip { shot: unicode.nfc(name.text), start, end, source: ruler.read_frame(source) }
   var has_speed = false
   for at, word in words[2..] {
-    invariant clip.start == start and clip.end == end and clip.fade_in == 0 and clip.fade_out == 0
     invariant has_speed == any done in 2..at + 2 { words[done].text != "transparent" }
-    invariant clip.is_transparent == any done in 2..at + 2 { words[done].text == "transparent" }
     invariant has_speed or clip.speed == normal_speed
     invariant every done in 2..at + 2 {
       if words[done].text != "transparent" {
@@ -68,7 +66,6 @@ pub fn read_clip(edge: Token, words: [Token], start: Frame, end: Frame) -> Clip 
       }
     }
 
-    prove word == words[at + 2]
     if word.text == "transparent" {
       clip.is_transparent = true
     } else if word.text.ends_with("%") {

@@ -4,6 +4,7 @@ import ./labels
 import ./ruler { Ruler, edge_is_on_the_ruler, edges_rise }
 import ./tokens { Token, are_in_order }
 
+// Slashes beside a bracket have to touch it.
 pub spec fn may_follow(before: Token, after: Token) -> Bool {
   is_touching = before.right() == after.column
   match before.kind {
@@ -114,6 +115,8 @@ pub spec fn is_readable(line: [Token], ruler: Ruler) -> Bool {
   }
 }
 
+// The rest of this module is steps for the proofs in bars.stet, joins.stet and drawing.stet.
+
 pub spec fn left_edge(line: [Token], first: Int) -> Int {
   line.get(first - if fades_in(line, first) { 2 } else { 1 })?.column else 0
 }
@@ -152,6 +155,8 @@ pub spec fn label_stop(line: [Token], first: Int) -> Int {
   }
 }
 
+// In a line that has to be accepted, the ruler has a frame for each edge of a bracket or of slashes
+// that a clip uses.
 pub proof fn edges_are_exact(line: [Token], ruler: Ruler, at: Int) {
   require 0 <= at < line.size
   claim if is_readable(line, ruler)
@@ -166,7 +171,6 @@ pub proof fn edges_are_exact(line: [Token], ruler: Ruler, at: Int) {
 
   if is_readable(line, ruler) and line[at].kind is not :word {
     if line[at].kind is not :close {
-      prove fits(line, at + 1)
       if not fades_out(line, at) {
         prove if line[at + 1].kind is :slashes { fits(line, at + 2) }
         first = at + if line[at + 1].kind is :slashes { 2 } else { 1 }
@@ -175,9 +179,7 @@ pub proof fn edges_are_exact(line: [Token], ruler: Ruler, at: Int) {
     }
 
     if line[at].kind is not :open {
-      prove fits(line, at)
       if not fades_in(line, at + 1) {
-        prove fits(line, at - 1)
         stop = at - if line[at - 1].kind is :slashes { 1 } else { 0 }
         prove is_label(line, label_start(line, stop), stop)
       }
@@ -185,6 +187,7 @@ pub proof fn edges_are_exact(line: [Token], ruler: Ruler, at: Int) {
   }
 }
 
+// In such a line, a label describes some clip between the frames that the ruler gives its edges.
 pub proof fn label_is_valid(
   line: [Token],
   ruler: Ruler,
@@ -282,6 +285,5 @@ pub proof fn clips_are_on_the_ruler(line: [Token], ruler: Ruler, clips: [Clip]) 
     }
   } by {
     edge_is_on_the_ruler(ruler, left_edge(line, first), clip.start)
-    edge_is_on_the_ruler(ruler, right_edge(line, stop), clip.end)
   }
 }

@@ -87,21 +87,7 @@ pub proof fn edges_rise(
       is_same_order(column, other_column, frame, other_frame)
     }
   } by {
-    left = marks[at - 1]
-    right = marks[at]
-    other_left = marks[other - 1]
-    other_right = marks[other]
-    keeps_order(left, right, column, frame, left.column, left.frame)
-    keeps_order(left, right, column, frame, right.column, right.frame)
-    keeps_order(
-      other_left, other_right, other_column, other_frame, other_left.column, other_left.frame,
-    )
-    keeps_order(
-      other_left, other_right, other_column, other_frame, other_right.column, other_right.frame,
-    )
-    if at == other {
-      keeps_order(left, right, column, frame, other_column, other_frame)
-    }
+    keeps_order(marks[at - 1], marks[at], column, frame, marks[at - 1].column, marks[at - 1].frame)
   }
 }
 
@@ -111,18 +97,6 @@ pub spec fn Ruler.end(self) -> Int { @marks[@marks.size - 1].frame }
 pub proof fn edge_is_on_the_ruler(ruler: Ruler, column: Int, frame: Int) {
   require ruler.has_edge(column, frame)
   claim ruler.start() <= frame <= ruler.end()
-
-  spec marks = ruler.marks
-  prove every at in 1..marks.size {
-    if is_in_proportion(marks[at - 1], marks[at], column, frame) {
-      ruler.start() <= frame <= ruler.end()
-    }
-  } by {
-    left = marks[at - 1]
-    right = marks[at]
-    keeps_order(left, right, column, frame, left.column, left.frame)
-    keeps_order(left, right, column, frame, right.column, right.frame)
-  }
 }
 
 spec fn is_same_order(column: Int, other_column: Int, frame: Int, other_frame: Int) -> Bool {

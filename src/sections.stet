@@ -42,30 +42,13 @@ pub proof fn joining_keeps_sections_apart(
         or any clip in track.clips { shows(clip, section, shot, frame) })
   }
 
-  prove every time in ruler.start()..ruler.end() { after[level].hides(time) == track.hides(time) }
   prove every time in ruler.start()..ruler.end() {
     is_hidden(after[..level], time) == is_hidden(section, time)
   }
 
   prove every at in 0..before.size, time: Int {
-    if time < ruler.start() or at < level { after[at].hides(time) == before[at].hides(time) }
-  }
-
-  prove every at in 0..before.size, time: Int {
     if time < ruler.start() or at <= level {
       is_hidden(after[..at], time) == is_hidden(before[..at], time)
-    }
-  }
-
-  prove every clip in track.clips {
-    every shot: Text, frame: Int {
-      shows(clip, after[..level], shot, frame) == shows(clip, section, shot, frame)
-    }
-  }
-
-  prove every at in 0..before.size, clip in before[at].clips {
-    every shot: Text, frame: Int {
-      shows(clip, after[..at], shot, frame) == shows(clip, before[..at], shot, frame)
     }
   }
 }

@@ -25,6 +25,12 @@ pub fn read_frame(token: Token) -> Frame {
 }
 
 pub fn Ruler.read(heading: Token, numbers: [Token]) -> Ruler {
+  claim if succeeds {
+    result.marks.size == numbers.size and every at, mark in result.marks {
+      mark.column == numbers[at].column and numbers[at].text.parse_digits(10) == mark.frame
+    }
+  }
+
   var marks = List<Mark>()
   for number in numbers {
     mark = Mark { column: number.column, frame: read_frame(number) }

@@ -75,18 +75,30 @@ Use UTF-8, a fixed-width font and no tabs. Blank lines, and lines that begin wit
 So that the arithmetic stays exact, frames go up to 999,999,999, and speeds up to 100000% with four decimals. An edit of 100,000 clips takes under a second. Clips faster than 100% are worked out frame by frame, which takes about 50 bytes of memory for each.
 
 ## What's proved and what's tested
-Proved, for any clips and tracks once they've been read:
+The proofs start from a line that's been split into brackets, slashes and words, each with its column. They stop at the sets of frames and their counts, before those are printed.
+
+Proved, of reading a line:
+- A ruler that's accepted has the numbers that were drawn, and they rise.
+- An edge is accepted just when it's at a number, or between two whose columns each hold the same whole number of frames. It's given that number, or the frame exactly in proportion.
+- A track is accepted just when its bars are whole, their edges are exact and their labels are valid. It then has one clip for each label, which begins, ends and fades where it's drawn.
+- A clip has the shot, source frame, speed and transparency that its label gives, and never shows a frame below 0. For what a speed's digits and a name's accents mean, the proof relies on Stet's libraries.
+- A straight cut, `][`, never drops or doubles a frame: just one clip on that track has the frame before it, and just one other has the frame after.
+- Both clips fill the whole of a dissolve's slashes, and both shots are seen throughout, wherever no higher track hides them.
+- Adding a track to an edit adds just the frames that show past the tracks above it under the same ruler, and takes none away.
+
+Proved, for any clips and tracks:
 - A source frame counts as seen just when a clip shows it at a moment when no higher track hides it, at any speed.
-- Neither shot of a dissolve hides the other.
 - The needed frames are just those from 0 up that are within the spare distance of a seen frame.
 - New work is just what's needed now and wasn't before, and the unneeded frames are just the reverse. A frame on screen is never unneeded.
 - A shot that shows no source frame that it didn't show before has no new work, however it's moved.
-
-It's also proved that an edge is given the ruler's number there, or a frame exactly in proportion between two numbers.
+- A shot's count is the number of frames in its set, and a total is the sum of those over the shots.
 
 Only tested:
-- Reading a drawing into clips. That includes labels, where dissolves and fades begin and end, and that a straight cut never drops or doubles a frame.
-- The printed ranges and counts, and the exit codes.
+- Splitting a line, and so which column each bracket and slash is in. It's only proved that they come from left to right, without overlapping.
+- Telling rulers, ticks, tracks and comments apart, and handing each track on to be read and added. Checking the ticks, and that a sound ruler is accepted.
+- The printed report: its ranges, the order of its rows, and that each count is in the right place. The messages and exit codes.
 - That no drawing crashes the program. Indexes and overflow are checked as it runs.
 
-The tests compare both commands with a separate model, which draws random edits and plays them a frame at a time.
+The tests compare the program with two others, which use none of its code:
+- src/model.tests draws random edits and plays them a frame at a time. They have several sections, rulers that aren't to scale, speeds with decimals and source frames near 0. Both commands' rows and totals have to agree with it.
+- src/reference.tests is a second reader of drawings. Given random edits with up to three slips, and a sample with each of 20 slips at every position, the program has to refuse the same line or read the same clips. A slip that leaves another exact drawing, such as a wrong digit in a label, can't be noticed.

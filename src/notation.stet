@@ -172,7 +172,6 @@ pub proof fn edges_are_exact(line: [Token], ruler: Ruler, at: Int) {
   if is_readable(line, ruler) and line[at].kind is not :word {
     if line[at].kind is not :close {
       if not fades_out(line, at) {
-        prove if line[at + 1].kind is :slashes { fits(line, at + 2) }
         first = at + if line[at + 1].kind is :slashes { 2 } else { 1 }
         prove is_label(line, first, label_stop(line, first))
       }

@@ -96,7 +96,7 @@ Proved, for any clips and tracks:
 Only tested:
 - Splitting a line, and so which column each bracket and slash is in. It's only proved that they come from left to right, without overlapping.
 - Telling rulers, ticks, tracks and comments apart, and handing each track on to be read and added. Checking the ticks, and that a sound ruler is accepted.
-- The printed report: its ranges, the order of its rows, and that each count is in the right place. The messages and exit codes.
+- That each command passes on the right files and `--spare`. The printed report: its ranges, the order of its rows, and that each count is in the right place. The messages and exit codes.
 - That no drawing crashes the program. Indexes and overflow are checked as it runs.
 
 The tests compare the program with two others, which use none of its code:

@@ -72,6 +72,11 @@ test "a mistake is reported with its line and column" {
     == "2:10: an emoji's skin tone can't be lined up, so use plain spaces"
 }
 
+test "a comment that ends with a lone CR doesn't swallow the track after it" {
+  expect complaint("# insert\rV2    [top 1 ]")
+    == "2:9: some screens start a new line at U+000D, so end lines with LF or CR LF"
+}
+
 test "a drawing begins with a ruler" {
   expect read(each("", "# nothing", "V1 [a 1]\nframe 0 1")) fails BadDrawing {
     line: 1,

@@ -1,3 +1,4 @@
+import unicode
 import ./model { Edit }
 import ./reference { Drawn, Reading }
 import ./report
@@ -252,5 +253,31 @@ test "every slip of one character is refused unless the drawing is still exact" 
   is_inserted = each(false, true)
   for at in 0..whole_format.size {
     expect_same_reading(damaged(whole_format, at, damage, is_inserted))
+  }
+}
+
+// Apart from the tab, any white space that isn't a kind of space starts a new line on some screen.
+const line_breaks: List<Text> = List
+  .filled_by(0x3001, code => code)
+  .filter_map(code => Char.of(u32(code)))
+  .filter(char => char.is_space() and char != '\t' and unicode.category(char) != :space_separator)
+  .map(char => "{char}")
+
+expect line_breaks.size == 7
+
+test "however a line ends, the drawing is read whole or refused at that line" (
+  cut: Edit,
+  position: u8,
+) {
+  lines = cut.drawing().lines()
+  at = Int(position) % lines.size
+  above = lines[..at].map(line => "{line}\n").join("")
+  below = lines[at..].join("\n")
+  whole = reading_of(cut.drawing())
+  for line in ["#", "  # 雨\tnote ", "==", " "] {
+    for ending in line_breaks + ["\r\n"] {
+      expected: Reading = if ending.ends_with("\n") { whole } else { :refused(at + 1) }
+      expect (line, ending, reading_of("{above}{line}{ending}{below}")) == (line, ending, expected)
+    }
   }
 }

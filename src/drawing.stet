@@ -34,7 +34,12 @@ pub fn read(text: Str) -> Timeline {
 const no_ruler = "expected a ruler first, such as 'frame 0    24    48'"
 
 fn Reader.read_line(edit self, line: Str) {
-  if line.is_blank() or line.trim().starts_with("#") { return }
+  if line.is_blank() { return }
+  if line.trim().starts_with("#") {
+    tokens.check_comment(line)
+    return
+  }
+
   words = tokens.split(line)
   first = words.first() else return  // A row of equals signs is only decoration.
   if first.text == "frame" {

@@ -78,6 +78,11 @@ test "a comment that ends with a lone CR doesn't swallow the track after it" {
     == "2:9: some screens start a new line at U+000D, so end lines with LF or CR LF"
 }
 
+test "a stray line break at either end of a comment is allowed, since it hides nothing" {
+  expect complaint("\u{c}# reel 2") == "nothing"
+  expect complaint("# insert{each("\r", "\r\r\n", "\u{c}\n", "\u{2028} \n")}") == "nothing"
+}
+
 test "a drawing begins with a ruler" {
   expect read(each("", "# nothing", "V1 [a 1]\nframe 0 1")) fails BadDrawing {
     line: 1,

@@ -55,6 +55,19 @@ pub fn split(line: Str) -> List<Token> {
   tokens
 }
 
+// A comment may hold anything but what looks like another line, which would be skipped with it.
+pub fn check_comment(line: Str) {
+  (_, rest) = unicode.split_prefix_where(line.trim_start(), char => not is_line_break(char))
+  if rest.is_blank() { return }
+  code = code_of(rest.char_list()[0])
+  fail Mistake {
+    column: unicode.display_width(line[..line.size - rest.size]),
+    message: "some screens start a new line at {code}, so end lines with LF or CR LF",
+  }
+}
+
+fn is_line_break(char: Char) -> Bool { char is '\n'..='\r' | '\u{85}' | '\u{2028}' | '\u{2029}' }
+
 // Spaces and equals signs only fill out a bar.
 table kind_of(char: Char) -> Kind? {
   ' ' or '='  => none
@@ -76,5 +89,7 @@ fn is_skin_tone(char: Char) -> Bool { char is '\u{1f3fb}'..='\u{1f3ff}' }
 fn describe(char: Char) -> Text {
   if char == '\t' { return "a tab" }
   if is_skin_tone(char) { return "an emoji's skin tone" }
-  "the invisible character U+{Int(char).hex(4).upper_ascii()}"
+  "the invisible character {code_of(char)}"
 }
+
+fn code_of(char: Char) -> Text { "U+{Int(char).hex(4).upper_ascii()}" }

@@ -83,6 +83,12 @@ test "a stray line break at either end of a comment is allowed, since it hides n
   expect complaint("# insert{each("\r", "\r\r\n", "\u{c}\n", "\u{2028} \n")}") == "nothing"
 }
 
+test "a bar or ticks in another style aren't taken for an empty track" {
+  expect complaint("      |--top--101--|")
+    == "2:7: expected a bar such as [sh010 1001], or ticks made of '|', '.' and '-'"
+  expect complaint("       |.........:.........|").starts_with("2:8: expected a bar")
+}
+
 test "a drawing begins with a ruler" {
   expect read(each("", "# nothing", "V1 [a 1]\nframe 0 1")) fails BadDrawing {
     line: 1,

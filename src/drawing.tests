@@ -292,3 +292,25 @@ test "however a line ends, the drawing is read whole or refused at that line" (
     }
   }
 }
+
+test "a line that gives no clips has nothing to mislead the eye, or else it's refused" {
+  indent = each(0, 5, 6, 7, 11, 12)
+  chars = List.filled_by(95, at => "{Char(u8(at + 32))}") + ["…", "│", "雨"]
+  for edge in chars {
+    for fill in chars {
+      line = "{" ".repeat(indent)}{edge}{fill.repeat(4)}{edge}"
+      if line.trim().starts_with("#") { continue }
+      if reading_of("frame 0    5\n{line}") != :clips([]) { continue }
+
+      // Only ticks and filling are drawn wholly under the ruler, and each '|' is at a number.
+      left = line.first_bytes(6).replace("=", " ")
+      if left.is_blank() {
+        expect (line, line.trim_chars(ascii_set(" =|.-"))) == (line, "")
+      }
+
+      for column, byte in line.bytes {
+        if byte == '|' { expect (line, column is 6 | 11) == (line, true) }
+      }
+    }
+  }
+}

@@ -40,6 +40,10 @@ pub fn read(text: Str) -> Reading {
         for column, c in line.bytes { insist(c != '|' or ruler.numbered.has(column)) }
       } else {
         insist(not ruler.numbered.is_empty())
+        if not plain.has('[') {
+          insist(not plain.has('|') and not plain.first_bytes(ruler.numbered[0]).is_blank())
+        }
+
         clips.append(read_track(plain, ruler, level))
         level += 1
       }

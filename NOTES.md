@@ -22,7 +22,8 @@ SPEC.md is a brief, so these were decided without the owner.
 - Shots are matched by name, and capitals matter. Two ways of typing the same accent are one name. A name can't hold a space, a bracket, a slash or `=`.
 - Shots are printed in the order of their names' bytes. `list` shows a wholly hidden shot with no frames, and `compare` leaves out a shot that hasn't changed.
 - A speed may have a sign, a point or an exponent, as in `+50%`, `.5%` and `5e1%`.
-- A track's name may be left out. A line of one word is a track with no bars, and a row of `=` is skipped.
+- A track's name may be left out. A row of `=` is skipped.
+- A line of one word is a track with no bars. It's refused if the word begins under the ruler or holds a `|`, since that's likelier to be a bar or ticks in another style.
 - A dissolve between two opaque clips hides the tracks below. One to or from a transparent clip doesn't.
 - Every track is picture. A track of sound has to be commented out.
 - A shot's length isn't known, so spare frames may run past the last frame that was filmed.

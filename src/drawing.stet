@@ -53,6 +53,12 @@ fn Reader.read_line(edit self, line: Str) {
     return
   }
 
+  // A word by itself names a track with no bars, unless it looks like a bar or ticks of some kind.
+  is_alone = words.size == 1 and first.kind is :word
+  if is_alone and (first.column >= ruler.marks[0].column or first.text.has('|')) {
+    fail first.mistake("expected a bar such as [sh010 1001], or ticks made of '|', '.' and '-'")
+  }
+
   track = bars.read_track(words, ruler)
   proof notation.clips_are_on_the_ruler(words, ruler, track.clips)
   @add_track(track)

@@ -89,6 +89,10 @@ test "a bar or ticks in another style aren't taken for an empty track" {
   expect complaint("       |.........:.........|").starts_with("2:8: expected a bar")
 }
 
+test "a track's name may reach under the ruler, or stand beside its first bar" {
+  expect complaint(each("Background", "     V2", "          V2 [a 1 ]")) == "nothing"
+}
+
 test "a drawing begins with a ruler" {
   expect read(each("", "# nothing", "V1 [a 1]\nframe 0 1")) fails BadDrawing {
     line: 1,
@@ -303,8 +307,7 @@ test "a line that gives no clips has nothing to mislead the eye, or else it's re
       if reading_of("frame 0    5\n{line}") != :clips([]) { continue }
 
       // Only ticks and filling are drawn wholly under the ruler, and each '|' is at a number.
-      left = line.first_bytes(6).replace("=", " ")
-      if left.is_blank() {
+      if line.replace("=", " ").starts_with(" ".repeat(6)) {
         expect (line, line.trim_chars(ascii_set(" =|.-"))) == (line, "")
       }
 

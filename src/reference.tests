@@ -41,7 +41,7 @@ pub fn read(text: Str) -> Reading {
       } else {
         insist(not ruler.numbered.is_empty())
         if not plain.has('[') {
-          insist(not plain.has('|') and not plain.first_bytes(ruler.numbered[0]).is_blank())
+          insist(not plain.has('|') and not plain.starts_with(" ".repeat(ruler.numbered[0])))
         }
 
         clips.append(read_track(plain, ruler, level))

@@ -16,6 +16,10 @@ test "tabs and invisible characters are refused" {
   }
 }
 
+test "a blank Braille pattern can't make a second shot of one name" {
+  expect split("[sh010\u{2800} 1001]") fails Mistake { column: 6, .. }
+}
+
 expect columns(`[a 1///b 2\\]`).join(" ") == `0:[ 1:a 3:1 4:/// 7:b 9:2 10:\\ 12:]`
 
 // Some screens draw a thumb with a skin tone in two columns, and some in four.

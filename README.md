@@ -101,4 +101,4 @@ Only tested:
 
 The tests compare the program with two others, which use none of its code:
 - src/model.tests draws random edits and plays them a frame at a time. They have several sections, rulers that aren't to scale, speeds with decimals and source frames near 0. Both commands' rows and totals have to agree with it.
-- src/reference.tests is a second reader of drawings. Given random edits with up to three slips, and a sample with each of 20 slips at every position, the program has to refuse the same line or read the same clips. A slip that leaves another exact drawing, such as a wrong digit in a label, can't be noticed.
+- src/reference.tests is a second reader of drawings. Given random edits with up to three slips, and a sample with each of 21 slips at every position, the program has to refuse the same line or read the same clips. A slip that leaves another exact drawing, such as a wrong digit in a label, can't be noticed.

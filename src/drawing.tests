@@ -193,6 +193,7 @@ table Damage | text: Str {
   accent     | "\u{301}"
   wide       | "雨"
   invisible  | "\u{200b}"
+  blank      | "\u{2800}"
 }
 
 fn damaged(text: Str, at: Int, damage: Damage, is_inserted: Bool) -> Text {

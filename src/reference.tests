@@ -20,6 +20,8 @@ fn insist(condition: Bool) {
   if not condition { fail Refusal {} }
 }
 
+const blanks = "\u{2800}\u{303f}\u{fffc}\u{13441}\u{13442}\u{16fe4}\u{1d159}"
+
 // The clips come in the order that they're written in.
 pub fn read(text: Str) -> Reading {
   var clips = List<Drawn>(), ruler = Ruler {}, level = 0
@@ -29,6 +31,7 @@ pub fn read(text: Str) -> Reading {
     {
       insist(line.chars.all(c => unicode.is_printable(c) and not unicode.is_default_ignorable(c)))
       insist(not line.chars.any(c => "🏻🏼🏽🏾🏿".contains("{c}")))
+      insist(not line.chars.any(c => blanks.contains("{c}")))
       if plain.is_blank() { continue }
       if plain.replace("[", " [").words().first() == "frame" {
         next = read_ruler(plain)

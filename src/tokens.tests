@@ -16,6 +16,30 @@ test "tabs and invisible characters are refused" {
   }
 }
 
+// No property of Unicode's marks these out, so they were picked from its list of names.
+const named_as_blank = [
+  0x2800,   // BRAILLE PATTERN BLANK
+  0x303f,   // IDEOGRAPHIC HALF FILL SPACE
+  0xfffc,   // OBJECT REPLACEMENT CHARACTER
+  0x13441,  // EGYPTIAN HIEROGLYPH FULL BLANK
+  0x13442,  // EGYPTIAN HIEROGLYPH HALF BLANK
+  0x16fe4,  // KHITAN SMALL SCRIPT FILLER
+  0x1d159,  // MUSICAL SYMBOL NULL NOTEHEAD
+]
+
+test "no character that's drawn as nothing gets into a name" {
+  for code in 0..0x110000 {
+    char = Char.of(u32(code)) else continue
+    is_blank = char.is_space()
+      or unicode.category(char) is :control | :format
+      or unicode.is_default_ignorable(char)
+      or named_as_blank.has(code)
+    if not is_blank { continue }
+    tokens = split("a{char}") catch _ { continue }
+    expect (code, tokens.map(token => token.text).join("")) == (code, "a")
+  }
+}
+
 test "a blank Braille pattern can't make a second shot of one name" {
   expect split("[sh010\u{2800} 1001]") fails Mistake { column: 6, .. }
 }

@@ -79,7 +79,12 @@ table kind_of(char: Char) -> Kind? {
 
 // Such a character could shift the columns, or make two shots of what looks like one name.
 fn is_invisible(char: Char) -> Bool {
-  not unicode.is_printable(char) or unicode.is_default_ignorable(char)
+  not unicode.is_printable(char) or unicode.is_default_ignorable(char) or is_blank_symbol(char)
+}
+
+// Unicode counts these as printable, though they're drawn as a gap, like Braille with no dots.
+fn is_blank_symbol(char: Char) -> Bool {
+  Int(char) is 0x2800 | 0x303f | 0xfffc | 0x13441 | 0x13442 | 0x16fe4 | 0x1d159
 }
 
 // Some screens draw it as part of the emoji before it and some beside that, so its width is a

@@ -78,7 +78,7 @@ So that the arithmetic stays exact, frames go up to 999,999,999, and speeds up t
 The proofs start from a line that's been split into brackets, slashes and words, each with its column. They stop at the sets of frames and their counts, before those are printed.
 
 Proved, of reading a line:
-- A ruler that's accepted has the numbers that were drawn, and they rise.
+- A ruler is accepted just when it has two or more rising frames, and doesn't start before the one above ends. It then has the numbers that were drawn.
 - An edge is accepted just when it's at a number, or between two whose columns each hold the same whole number of frames. It's given that number, or the frame exactly in proportion.
 - A track is accepted just when its bars are whole, their edges are exact and their labels are valid. It then has one clip for each label, which begins, ends and fades where it's drawn.
 - A clip has the shot, source frame, speed and transparency that its label gives, and never shows a frame below 0. For what a speed's digits and a name's accents mean, the proof relies on Stet's libraries.
@@ -95,7 +95,7 @@ Proved, for any clips and tracks:
 
 Only tested:
 - Splitting a line, and so which column each bracket and slash is in. It's only proved that they come from left to right, without overlapping.
-- Telling rulers, ticks, tracks and comments apart, and handing each track on to be read and added. Checking the ticks, and that a sound ruler is accepted.
+- Telling rulers, ticks, tracks and comments apart, and handing each track on to be read and added. Checking the ticks.
 - That each command passes on the right files and `--spare`. The printed report: its ranges, the order of its rows, and that each count is in the right place. The messages and exit codes.
 - That no drawing crashes the program. Indexes and overflow are checked as it runs.
 

@@ -67,6 +67,7 @@ fn Reader.read_line(edit self, line: Str) {
 // A long edit is drawn in sections, one below another, each with its own ruler.
 fn Reader.start_section(edit self, take ruler: Ruler) {
   claim @tracks == old @tracks
+  claim fails == (old @ruler is some(above) and (old ruler).start() < above.end())
   claim if succeeds { @section.size == 0 and @ruler == old ruler }
 
   first = ruler.marks[0]

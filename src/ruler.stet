@@ -24,7 +24,17 @@ pub fn read_frame(token: Token) -> Frame {
   fail token.mistake("expected a frame from 0 to {max_frame}, but found '{token.text}'")
 }
 
+// There are two or more numbers. Each is a frame, and is higher than the one before it.
+spec fn are_rising_frames(numbers: [Token]) -> Bool {
+  numbers.size >= 2 and every at, number in numbers {
+    number.text.parse_digits(10) is some(frame)
+      and frame <= 999_999_999
+      and (at == 0 or (numbers[at - 1].text.parse_digits(10) is some(before) and before < frame))
+  }
+}
+
 pub fn Ruler.read(heading: Token, numbers: [Token]) -> Ruler {
+  claim succeeds == are_rising_frames(numbers)
   claim if succeeds {
     result.marks.size == numbers.size and every at, mark in result.marks {
       mark.column == numbers[at].column and numbers[at].text.parse_digits(10) == mark.frame

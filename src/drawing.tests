@@ -53,6 +53,20 @@ test "a long edit carries on under another ruler" {
     == "a 0-9, c 20-29; b 10-29"
 }
 
+test "every track of a tall stack is read, and hidden by all those above it" {
+  height = each(4, 10, 300)
+
+  // Each bar reaches one frame further than the one above, so only its last frame is seen.
+  var text = "frame 0{" ".repeat(height + 9)}{height + 10}"
+  for level in 1..=height { text.add("\nV     {"[s{level} 0".pad_end(level + 9)}]") }
+  seen = read(text).seen()
+  expect seen.names().size == height
+  for level in 1..=height {
+    expect seen.by_shot["s{level}"].runs.map(run => (run.start, run.end))
+      == [(if level == 1 { 0 } else { level + 9 }, level + 10)]
+  }
+}
+
 test "sections can't overlap in time" {
   expect complaint("frame 19 30") == "2:7: this ruler starts at 19, before the one above ends at 20"
   expect complaint("frame {each(20, 25)} 30") == "nothing"

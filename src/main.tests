@@ -45,6 +45,19 @@ test "--spare sets the number of spare frames" with scenarios {
   })
 }
 
+test "both commands use the whole of a large --spare" with scenarios {
+  spare = each(12, 24, 1000, 65_536, 999_999_999)
+  with_tool(() => {
+    scenarios.write_file("earlier", "frame 0             1\nV1    [a 999999999 ]")
+    later = "frame 0             2\nV1    [a 999999999 ]"
+    listed = run_command("list earlier -s {spare}").stdout
+    expect listed.contains("  {999_999_999 - spare}-{999_999_999 + spare}\n")
+    compared = run_command("compare earlier - -s {spare}", input: later).stdout
+    expect compared.contains("  1  {1_000_000_000 + spare}\n")
+    expect last_line(compared) == "1 frame of new work (0 seen), 0 no longer needed."
+  })
+}
+
 test "compare lists new work and frames that are no longer needed" with scenarios {
   second_cut = """
     frame 0         10        20        30        40

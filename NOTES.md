@@ -8,6 +8,9 @@ SPEC.md is a brief, so these were decided without the owner.
 - **Is a frame that a fast clip skips seen?** No, since it never reaches the screen. Nor does slow motion blend in its neighbors. Spare frames usually cover both.
 - **Where do spare frames go, and how many?** Eight, unless the user says otherwise, at both ends of every run of seen source frames. That includes the ends made by a clip above, since spare frames that followed the bars would make new work out of a move.
 - **Is it new work when a shot grows into its old spare frames?** The frames that were spare aren't, but the spare frames beyond them are. The report also counts how much of the new work is on screen, for those who don't top up their spare frames.
+- **Should there be a limit on a fast clip's length?** There's none. Above 100%, each frame takes about 50 bytes, so a day at 24 frames a second takes 100 MB. But a slip in a ruler that makes such a clip 999,999,999 frames long would need about 50 GB, and could exhaust the machine. A limit would turn that into a message, and refuse any real edit beyond it.
+- **May shots be named in Hebrew or Arabic?** They're accepted, and columns are counted in the order of typing. An editor that shows such text from right to left may draw a dissolve between two of them in other columns than the ones that are read. The alternative is to refuse those names.
+- **Should a speed be allowed an exponent?** It is, and `5e1%` is read as exactly 50%. The alternative is to refuse it as a likely slip.
 
 ## Rules that must always hold
 1. A frame is listed as seen if it reaches the screen, and never otherwise.
@@ -32,4 +35,4 @@ SPEC.md is a brief, so these were decided without the owner.
 - A bar can't run on from one ruler to the next. It has to be drawn as two clips.
 - Columns go by width on screen, so a Chinese character takes two. Invisible characters, including blank symbols such as U+2800, are refused outside comments and blank lines. So is an emoji's skin tone, since screens disagree about its width.
 - Lines end with LF or CR LF. A comment that goes on after another line break, such as a lone CR or U+2028, is refused, since what follows looks like a line of its own.
-- Only the first mistake in a timeline is reported, with its line and column, and no report is printed.
+- Only the first mistake in a timeline is reported, with its line and column, and no report is printed. A file that isn't UTF-8 is refused as a whole, with no line.

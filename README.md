@@ -43,7 +43,7 @@ Build it with `stet release -o out/visframes`. Here is examples/cut1.txt:
 - `--spare N` sets how many spare frames go at both ends of each run of seen frames. It's 8 by default. None go below frame 0.
 - A range includes both its ends, and `3001-3047x2` is every second frame.
 - `-` in place of a file reads standard input.
-- The exit code is 0 for a report, 1 for a mistake in a timeline, 2 for a bad command line or an unreadable file, and 3 if the output couldn't be written.
+- The exit code is 0 for a report, 1 for a mistake in a timeline, 2 for a bad command line or an unreadable file, and 3 if the report couldn't be written. A closed pipe, as with `| head`, ends it quietly with 141.
 
 ## Drawing a timeline
 Use UTF-8, a fixed-width font and no tabs. Blank lines, and lines that begin with `#`, are skipped.
@@ -72,7 +72,7 @@ Use UTF-8, a fixed-width font and no tabs. Blank lines, and lines that begin wit
     frame 750               774
     V1    [sh030 3001 200% ]
 
-So that the arithmetic stays exact, frames go up to 999,999,999, and speeds up to 100000% with four decimals. An edit of 100,000 clips takes under a second. Clips faster than 100% are worked out frame by frame, which takes about 50 bytes of memory for each.
+So that the arithmetic stays exact, frames go up to 999,999,999, and speeds up to 100000% with four decimals. An edit of 100,000 clips on up to 1,000 tracks takes under a second, and beyond that the time grows with the tracks times the clips. Clips faster than 100% are worked out frame by frame, which takes about 50 bytes of memory for each.
 
 ## What's proved and what's tested
 The proofs start from a line that's been split into brackets, slashes and words, each with its column. They stop at the sets of frames and their counts, before those are printed.
@@ -95,7 +95,8 @@ Proved, for any clips and tracks:
 
 Only tested:
 - Splitting a line, and so which column each bracket and slash is in. It's only proved that they come from left to right, without overlapping.
-- Telling rulers, ticks, tracks and comments apart, and handing each track on to be read and added. Checking the ticks.
+- Telling rulers, ticks, tracks and comments apart, and handing each track on to be read and added. Checking the ticks, and refusing a comment or a lone word that could pass for something else.
+- That the limit on speeds is the one given above, since the proofs take it from the code.
 - That each command passes on the right files and `--spare`. The printed report: its ranges, the order of its rows, and that each count is in the right place. The messages and exit codes.
 - That no drawing crashes the program. Indexes and overflow are checked as it runs.
 

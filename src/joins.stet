@@ -102,9 +102,8 @@ proof fn has_frames(line: [Token], ruler: Ruler, clip: Clip, first: Int, stop: I
   edges_rise(ruler, left_edge(line, first), clip.start, right_edge(line, stop), clip.end)
 }
 
-// Two labels have slashes between them, which are drawn from the frame `begins` up to `ends`. At
-// any time between those that a higher track doesn't hide, the clips of both labels reach the
-// screen.
+// Two labels have slashes between them. At any time under those slashes that a higher track doesn't
+// hide, the clips of both labels reach the screen.
 pub proof fn a_drawn_dissolve_shows_both_shots(
   line: [Token],
   ruler: Ruler,

@@ -1,38 +1,52 @@
 # Notes
 
 ## Open questions about the spec
-SPEC.md is a brief, so these were decided without the owner.
-
-- **How is a timeline drawn?** No sample came with the brief. README.md gives the format that was chosen.
-- **Does an upper clip hide a dissolve?** Yes. "Both shots count as visible throughout a dissolve" is taken to mean that neither hides the other, and not that they show through an opaque clip above them.
-- **Is a frame that a fast clip skips seen?** No, since it never reaches the screen. Nor does slow motion blend in its neighbors. Spare frames usually cover both.
-- **Where do spare frames go, and how many?** Eight, unless the user says otherwise, at both ends of every run of seen source frames. That includes the ends made by a clip above, since spare frames that followed the bars would make new work out of a move.
-- **Is it new work when a shot grows into its old spare frames?** The frames that were spare aren't, but the spare frames beyond them are. The report also counts how much of the new work is on screen, for those who don't top up their spare frames.
-- **Should there be a limit on a fast clip's length?** There's none. Above 100%, each frame takes about 50 bytes, so a day at 24 frames a second takes 100 MB. But a slip in a ruler that makes such a clip 999,999,999 frames long would need about 50 GB, and could exhaust the machine. A limit would turn that into a message, and refuse any real edit beyond it.
-- **May shots be named in Hebrew or Arabic?** They're accepted, and columns are counted in the order of typing. An editor that shows such text from right to left may draw a dissolve between two of them in other columns than the ones that are read. The alternative is to refuse those names.
-- **Should a speed be allowed an exponent?** It is, and `5e1%` is read as exactly 50%. The alternative is to refuse it as a likely slip.
+- **Can a frame above 999,999,999 count as filmed?** A long clip or its spare frames can run past that limit, but a sheet can't name such a frame. If `todo` ordered it, the lines from `--as-done` would make the sheet invalid, against rule 9. So a shot with no `filmed` line counts as filmed from 0 to 999,999,999. Spare frames stop there, and a seen frame beyond it is `unfilmed`. The alternative is a higher limit for `done` lines than for timelines.
 
 ## Rules that must always hold
 1. A frame is listed as seen if it reaches the screen, and never otherwise.
 2. A straight cut never drops or doubles a frame.
 3. Both shots count as visible throughout a dissolve.
-4. Every seen frame is needed, with its spare frames on both sides, and nothing else is.
-5. New work is just what's needed now and wasn't before, and a frame that's still needed is never called unneeded.
+4. In `list` and `compare`, every seen frame is needed, with its spare frames on both sides, and nothing else is.
+5. In `compare`, new work is just what's needed now and wasn't before. In any command, a frame that's still needed is never called unneeded.
 6. Moving a shot without changing which of its source frames are seen never creates new work.
 7. A drawing that doesn't give exact frames is refused, and never guessed at.
+8. In `todo`, every frame on screen is exactly one of done, new and unfilmed, and none is unneeded. No done or unfilmed frame is ever ordered.
+9. Once the lines from `--as-done` are added to the sheet, it's still valid. With the same options, there's then no new work for that edit, or for any that shows only source frames that it showed.
 
 ## Other rules
+### Decided by the owner
+- Timelines are drawn as README.md describes.
+- An opaque clip hides a dissolve below it. The two shots of a dissolve don't hide each other.
+- A frame that a fast clip skips isn't seen, and slow motion doesn't blend in its neighbors.
+- There are eight spare frames by default, at both ends of every run of seen source frames. That includes the ends made by a clip above.
+- In `compare`, when a shot grows into its old spare frames, those aren't new work, but the spare frames beyond them are.
+- A fast clip's length has no limit. At about 50 bytes a frame, the longest would need about 50 GB.
+- Shots may be named in Hebrew or Arabic. Columns are counted in the order of typing, however an editor shows them.
+- A speed may have an exponent, and `5e1%` is exactly 50%.
+
+### Timelines
 - Shots are matched by name, and capitals matter. Two ways of typing the same accent are one name. A name can't hold a space, a bracket, a slash or `=`.
 - Shots are printed in the order of their names' bytes. `list` shows a wholly hidden shot with no frames, and `compare` leaves out a shot that hasn't changed.
-- A speed may have a sign, a point or an exponent, as in `+50%`, `.5%` and `5e1%`.
+- A speed may have a sign or a point, as in `+50%` and `.5%`.
 - A track's name may be left out. A row of `=` is skipped.
 - A line of one word is a track with no bars. It's refused if the word begins under the ruler or holds a `|`, since that's likelier to be a bar or ticks in another style.
 - A dissolve between two opaque clips hides the tracks below. One to or from a transparent clip doesn't.
 - Every track is picture. A track of sound has to be commented out.
-- A shot's length isn't known, so spare frames may run past the last frame that was filmed.
+- `list` and `compare` don't know a shot's length, so their spare frames may run past the last frame that was filmed.
 - A clip that plays back past frame 0 is refused, even if that part is hidden.
 - A file with no ruler is refused, and so is an edge beyond either end of the ruler. A ruler with no tracks is an empty edit.
 - A bar can't run on from one ruler to the next. It has to be drawn as two clips.
 - Columns go by width on screen, so a Chinese character takes two. Invisible characters, including blank symbols such as U+2800, are refused outside comments and blank lines. So is an emoji's skin tone, since screens disagree about its width.
 - Lines end with LF or CR LF. A comment that goes on after another line break, such as a lone CR or U+2028, is refused, since what follows looks like a line of its own.
 - Only the first mistake in a timeline is reported, with its line and column, and no report is printed. A file that isn't UTF-8 is refused as a whole, with no line.
+
+### Sheets and `todo`
+- A sheet has lines `filmed SHOT RANGE`, once at most for each shot, and `done SHOT FRAMES`, which add up. A done frame has to be filmed.
+- A seen frame that wasn't filmed is `unfilmed`, brings no spare frames and makes the exit code 4.
+- A seen, filmed frame is short if a filmed frame within `--least` of it isn't done. New work is the filmed frames within `--spare` of a short one that aren't done.
+- A done frame is unneeded unless it's within `--spare` of a seen, filmed frame.
+- The rules above for names, comments, line ends and invisible characters hold in a sheet too. Only spaces separate its words, so `=` is refused, even as a row by itself.
+- `done` accepts `5-5`, `1-3x2` and `1-9x1`, though a report writes those another way. It refuses `none`, and a step on a single frame, as in `5x2`. `filmed` refuses any step, even `x1`.
+- The mistake that's reported is the first line that can't be read or is a second `filmed`. If there's none, it's the first `done` range with an unfilmed frame. The sheet isn't opened if the timeline has a mistake.
+- `--least` and `--as-done` may come before the command, as `--spare` may. Even `--least 0` is refused with another command.

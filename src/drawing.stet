@@ -4,10 +4,7 @@ import ./notation
 import ./ruler { Ruler, is_ticks }
 import ./sections { is_joined, joining_keeps_sections_apart }
 import ./timeline { Timeline, Track, shows }
-import ./tokens { Mistake }
-
-// Lines and columns count from 1 here, as they do in an editor.
-pub data BadDrawing { line: Int, column: Int, message: Text }
+import ./tokens { BadText, Mistake }
 
 type Reader {
   ruler: Ruler? = none,
@@ -20,26 +17,16 @@ type Reader {
 
 pub fn read(text: Str) -> Timeline {
   var reader = Reader {}
-  for index, line in text.lines() {
-    reader.read_line(line) catch e {
-      fail BadDrawing { line: index + 1, column: e.column + 1, message: e.message }
-    }
-  }
+  tokens.each_line(text, (_, line) => reader.read_line(line))
 
   // An empty file mustn't pass for an edit that has dropped every shot.
-  if reader.ruler is none { fail BadDrawing { line: 1, column: 1, message: no_ruler } }
+  if reader.ruler is none { fail BadText { line: 1, column: 1, message: no_ruler } }
   Timeline { tracks: reader.tracks }
 }
 
 const no_ruler = "expected a ruler first, such as 'frame 0    24    48'"
 
 fn Reader.read_line(edit self, line: Str) {
-  if line.is_blank() { return }
-  if line.trim().starts_with("#") {
-    tokens.check_comment(line)
-    return
-  }
-
   words = tokens.split(line)
   first = words.first() else return  // A row of equals signs is only decoration.
   if first.text == "frame" {

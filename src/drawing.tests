@@ -108,11 +108,7 @@ test "a track's name may reach under the ruler, or stand beside its first bar" {
 }
 
 test "a drawing begins with a ruler" {
-  expect read(each("", "# nothing", "V1 [a 1]\nframe 0 1")) fails BadDrawing {
-    line: 1,
-    column: 1,
-    ..,
-  }
+  expect read(each("", "# nothing", "V1 [a 1]\nframe 0 1")) fails BadText { line: 1, column: 1, .. }
 }
 
 // Returns the frames seen of each shot, when this track is drawn above 30 frames of another.

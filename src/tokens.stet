@@ -6,8 +6,11 @@ import unicode
 pub data Token { column: Int, kind: Kind, text: Text }
 pub type Kind = open | close | slashes | word
 
-// Something wrong in a line of a drawing.
+// Something wrong in a line.
 pub data Mistake { column: Int, message: Text }
+
+// Lines and columns count from 1 here, as they do in an editor.
+pub data BadText { line: Int, column: Int, message: Text }
 
 pub fn Token.mistake(self, message: Str) -> Mistake { Mistake { column: @column, message } }
 
@@ -55,8 +58,20 @@ pub fn split(line: Str) -> List<Token> {
   tokens
 }
 
+// Passes on each line that isn't blank or a comment, with its number, and says where a mistake is.
+pub fn each_line(text: Str, handle: fn(Int, Str) fails Mistake) {
+  for index, line in text.lines() {
+    if line.is_blank() { continue }
+    {
+      if line.trim().starts_with("#") { check_comment(line) } else { handle(index + 1, line) }
+    } catch e {
+      fail BadText { line: index + 1, column: e.column + 1, message: e.message }
+    }
+  }
+}
+
 // A comment may hold anything but what looks like another line, which would be skipped with it.
-pub fn check_comment(line: Str) {
+fn check_comment(line: Str) {
   (_, rest) = unicode.split_prefix_where(line.trim_start(), char => not is_line_break(char))
   if rest.is_blank() { return }
   code = code_of(rest.char_list()[0])

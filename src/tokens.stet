@@ -58,6 +58,17 @@ pub fn split(line: Str) -> List<Token> {
   tokens
 }
 
+// Splits a line that has no bars, and so nothing but words and spaces.
+pub fn split_words(line: Str) -> List<Token> {
+  words = split(line)
+  (before, rest) = unicode.split_prefix_where(line, char => char == ' ' or kind_of(char) == :word)
+  if rest.is_empty() { return words }
+  fail Mistake {
+    column: unicode.display_width(before),
+    message: "a word can't hold a bracket, a slash or '='",
+  }
+}
+
 // Passes on each line that isn't blank or a comment, with its number, and says where a mistake is.
 pub fn each_line(text: Str, handle: fn(Int, Str) fails Mistake) {
   for index, line in text.lines() {

@@ -128,6 +128,12 @@ pub fn FrameSet.without(self, other: FrameSet) -> FrameSet {
   FrameSet.of(@runs.flat_map(run => other.gaps_in(run)))
 }
 
+pub fn FrameSet.clipped(self, span: Span) -> FrameSet {
+  FrameSet.of(
+    @runs.map(run => Span { start: max(run.start, span.start), end: min(run.end, span.end) })
+  )
+}
+
 pub fn FrameSet.add_all(edit self, other: FrameSet) {
   claim every frame: Int { @has(frame) == ((old self).has(frame) or other.has(frame)) }
 

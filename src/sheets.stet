@@ -1,7 +1,7 @@
 // A sheet, which says what frames of each shot were filmed and which of those are done.
 import unicode
 import ./clips { max_frame }
-import ./frames { Span }
+import ./frames { FrameSet, Span }
 import ./ranges { Range }
 import ./shots { ShotFrames }
 import ./tokens { BadText, Token }
@@ -62,6 +62,12 @@ fn Done.check_filmed(self, filmed: Span) {
     column: @range.column + 1,
     message: "frame {frame} is done, but only {filmed.start}-{filmed.end - 1} were filmed",
   }
+}
+
+pub fn Sheet.filmed_part(self, shots: ShotFrames) -> ShotFrames {
+  var by_shot = Map<Text, FrameSet>()
+  for shot, set in shots.by_shot { by_shot[shot] = set.clipped(filmed_span(@filmed, shot)) }
+  ShotFrames { by_shot }
 }
 
 // With no `filmed` line, it's every frame that a sheet can name. Work on a later one could never be

@@ -62,3 +62,5 @@ pub fn ShotFrames.without(self, other: ShotFrames) -> ShotFrames {
 
   ShotFrames { by_shot }
 }
+
+pub fn ShotFrames.within(self, other: ShotFrames) -> ShotFrames { @without(@without(other)) }

@@ -129,9 +129,10 @@ pub fn FrameSet.without(self, other: FrameSet) -> FrameSet {
 }
 
 pub fn FrameSet.clipped(self, span: Span) -> FrameSet {
-  FrameSet.of(
-    @runs.map(run => Span { start: max(run.start, span.start), end: min(run.end, span.end) })
-  )
+  FrameSet.of(@runs.map(run => Span {
+    start: max(run.start, span.start),
+    end: min(run.end, span.end),
+  }))
 }
 
 pub fn FrameSet.add_all(edit self, other: FrameSet) {

@@ -5,38 +5,62 @@ import system
 import ./changes
 import ./clips { Frame }
 import ./drawing
+import ./orders { Order }
 import ./report
+import ./sheets
 import ./timeline { Timeline }
+import ./tokens { BadText }
 
 // Works out which source frames of an edit reach the screen.
 data Options {
   spare: Frame = 8,  // frames to add at each end of what's seen
+  least: Frame?,     // for todo: top up an end with fewer spare frames done than this, 0 by default
   command: Command,
 }
+  where least is none or command is :todo(_, _), "--least is only for todo",
+    (least else 0) <= spare, "--least is above --spare"
 
 type Command =
   | list(timeline: cli.FileOrDash)  // list each shot's frames
   // list new work, and frames no longer needed
   | compare(earlier: cli.FileOrDash, later: cli.FileOrDash)
+  // list new work against a sheet of what's filmed and done
+  | todo(timeline: cli.FileOrDash, sheet: cli.FileOrDash)
 
-Options is cli.Cli { spare as "-s --spare N", command as "COMMAND" }
+Options is cli.Cli {
+  spare as "-s --spare N", least as "--least K", command as "COMMAND"
+}
 
-fn read_timeline(file: cli.FileOrDash) -> Timeline {
+fn read_file<T: Owned>(file: cli.FileOrDash, parse: fn(Str) -> T fails BadText) -> T {
   bytes = io.reader_or_stdin(file.path()).read_all()
-  text = bytes.utf8() else fail BadTimeline { message: "{file.text()}: this isn't UTF-8 text" }
-  drawing.read(text) catch e {
-    fail BadTimeline { message: "{file.text()}:{e.line}:{e.column}: {e.message}" }
+  text = bytes.utf8() else fail BadFile { message: "{file.text()}: this isn't UTF-8 text" }
+  parse(text) catch e {
+    fail BadFile { message: "{file.text()}:{e.line}:{e.column}: {e.message}" }
   }
 }
 
-type BadTimeline { message: Text }
+fn read_timeline(file: cli.FileOrDash) -> Timeline { read_file(file, drawing.read) }
 
-fn run(options: Options) -> Text {
+type BadFile { message: Text }
+
+data Outcome { output: Text, exit_code: u8 = 0 }
+
+fn run(options: Options) -> Outcome {
   match options.command {
-    :list(file) => report.listing(read_timeline(file).seen(), options.spare)
-    :compare(earlier, later) => report.comparison(
-      changes.compare(read_timeline(earlier), read_timeline(later), options.spare)
-    )
+    :list(file) => Outcome { output: report.listing(read_timeline(file).seen(), options.spare) }
+    :compare(earlier, later) => {
+      found = changes.compare(read_timeline(earlier), read_timeline(later), options.spare)
+      Outcome { output: report.comparison(found) }
+    }
+    :todo(timeline_file, sheet_file) => {
+      cut = read_timeline(timeline_file)  // Its mistakes come first.
+      sheet = read_file(sheet_file, sheets.read)
+      order = Order.of(cut, sheet, options.spare, options.least else 0)
+      Outcome {
+        output: report.work_order(order),
+        exit_code: if order.unfilmed.count() > 0 { 4 } else { 0 },
+      }
+    }
   }
 }
 
@@ -48,16 +72,20 @@ fn main() -> u8 {
     return cli.report(cli.invalid("visframes", "only one timeline can come from standard input"))
   }
 
-  output = run(options) catch e {
+  if options.command is :todo(cut, sheet) and cut.file() is none and sheet.file() is none {
+    return cli.report(cli.invalid("visframes", "only one file can come from standard input"))
+  }
+
+  outcome = run(options) catch e {
     return match e {
-      BadTimeline(bad) => io.report(1, "visframes: {system.unquoted_line(bad.message)}")
+      BadFile(bad) => io.report(1, "visframes: {system.unquoted_line(bad.message)}")
       io.Error(reason) => io.report(2, "visframes: {reason}")
     }
   }
 
-  io.with_stdout(add => add(output)) catch e {
+  io.with_stdout(add => add(outcome.output)) catch e {
     return io.report(3, "visframes: the output is incomplete: {e}")
   }
 
-  0
+  outcome.exit_code
 }

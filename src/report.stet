@@ -2,6 +2,7 @@
 import unicode
 import ./changes { Changes }
 import ./frames { FrameSet, Span }
+import ./orders { Order }
 import ./shots { ShotFrames }
 
 pub fn listing(seen: ShotFrames, spare: Size) -> Text {
@@ -16,12 +17,25 @@ pub fn listing(seen: ShotFrames, spare: Size) -> Text {
   "{table_of(rows)}\n{totals} with {spare} spare at each end.\n"
 }
 
-// Only what has changed gets a row.
-pub fn comparison(changes: Changes) -> Text {
+pub fn comparison(changes: Changes) -> Text { work_table(changes, ShotFrames { by_shot: Map() }) }
+
+pub fn work_order(order: Order) -> Text {
+  work = work_table(order.changes, order.unfilmed)
+  if unfilmed_warning(order) is some(warning) { "{work}{warning}\n" } else { work }
+}
+
+pub fn unfilmed_warning(order: Order) -> Text? {
+  count = order.unfilmed.count()
+  if count == 0 { none } else { "{count.with_noun("frame")} seen but never filmed." }
+}
+
+// Only a status that has frames gets a row.
+fn work_table(changes: Changes, unfilmed: ShotFrames) -> Text {
   var rows = List<List<Text>>()
   add_rows(edit rows, "new", changes.new_work)
   add_rows(edit rows, "new+seen", changes.new_and_seen)
   add_rows(edit rows, "unneeded", changes.unneeded)
+  add_rows(edit rows, "unfilmed", unfilmed)
   if rows.is_empty() { return "No new work, and every frame is still needed.\n" }
 
   rows.sort_by(cells => cells[0][..])  // It's stable, so a shot's rows stay in the order above.

@@ -15,9 +15,11 @@ import ./tokens { BadText }
 data Options {
   spare: Frame = 8,  // frames to add at each end of what's seen
   least: Frame?,     // for todo: top up an end with fewer spare frames done than this, 0 by default
+  as_done: Bool,     // for todo: print the new work as lines for the sheet
   command: Command,
 }
   where least is none or command is :todo(_, _), "--least is only for todo",
+    not as_done or command is :todo(_, _), "--as-done is only for todo",
     (least else 0) <= spare, "--least is above --spare"
 
 type Command =
@@ -43,7 +45,7 @@ fn read_timeline(file: cli.FileOrDash) -> Timeline { read_file(file, drawing.rea
 
 type BadFile { message: Text }
 
-data Outcome { output: Text, exit_code: u8 = 0 }
+data Outcome { output: Text, warning: Text? = none, exit_code: u8 = 0 }
 
 fn run(options: Options) -> Outcome {
   match options.command {
@@ -56,10 +58,13 @@ fn run(options: Options) -> Outcome {
       cut = read_timeline(timeline_file)  // Its mistakes come first.
       sheet = read_file(sheet_file, sheets.read)
       order = Order.of(cut, sheet, options.spare, options.least else 0)
-      Outcome {
-        output: report.work_order(order),
-        exit_code: if order.unfilmed.count() > 0 { 4 } else { 0 },
+      warning = report.unfilmed_warning(order)
+      exit_code: u8 = if warning is none { 0 } else { 4 }
+      if options.as_done {
+        return Outcome { output: report.done_lines(order), warning, exit_code }
       }
+
+      Outcome { output: report.work_order(order), exit_code }
     }
   }
 }
@@ -87,5 +92,6 @@ fn main() -> u8 {
     return io.report(3, "visframes: the output is incomplete: {e}")
   }
 
+  if outcome.warning is some(warning) { io.print_error(warning) }
   outcome.exit_code
 }

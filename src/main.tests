@@ -1,4 +1,5 @@
 // These tests run the real main on a simulated machine.
+import unicode
 import server/scenarios { CommandResult, run_command, start_command }
 import ./model { Edit, last_line, printed, row_names }
 
@@ -353,5 +354,48 @@ test "todo uses the whole of a large --spare and --least" with scenarios {
     options = "--spare 999999999 --least {least}"
     expect run_todo(cut, "done a 0-{least - 1}", options).stdout.contains("  {least}-999999999\n")
     expect run_todo(cut, "done a 0-{least}", options).stdout.starts_with("No new work")
+  })
+}
+
+test "--as-done prints lines for the sheet, and unfilmed frames on standard error" with scenarios {
+  sheet = "filmed sh010 1001-1067\ndone sh010 1001-1018\ndone sh015 493-536\n"
+  with_tool(() => {
+    scenarios.write_file("cut.txt", cut1)
+    expect run_command("todo cut.txt - --as-done --spare 4", input: sheet) == CommandResult {
+      exit_code: 4,
+      stdout: "done rain 97-154\ndone sh010 1035-1067\ndone sh020 1997-2035\n",
+      stderr: "1 frame seen but never filmed.\n",
+    }
+  })
+}
+
+test "--as-done prints nothing if there's no new work, and leaves the sheet alone" with scenarios {
+  sheet = "done a 0-5000\ndone b 0-5000\ndone c 0-5000\n"
+  with_tool(() => {
+    expect run_todo(three_shots, sheet, "--as-done") == CommandResult {}
+    expect run_todo(three_shots, "done a 0-5000", "--as-done")
+      == prints("done b 2001-2068\ndone c 2993-3028")
+    expect scenarios.read_file("sheet.txt") == "done a 0-5000"
+  })
+}
+
+test "--as-done is only for todo" with scenarios {
+  with_tool(() => {
+    other = each("list first", "compare first first")
+    expect is_bad_command(run_command("{other} --as-done"), "--as-done is only for todo")
+  })
+}
+
+test "--as-done's lines can be read back, for odd names and at the limits of frames"
+    with scenarios {
+  name = each("e\u{301}", "\u{2260}", "\u{338}", "#1", "done", "1-5", "a,b")
+  frames = each("0", "999999990", "999999999", "999999900 300%")
+  gap = " ".repeat(5 - unicode.display_width(name))
+  cut = "frame 0                    60\nV1    [{name}{gap}{frames.pad_end(14)}]"
+  with_tool(() => {
+    options = "--as-done {each("-s 0", "-s 8 --least 8", "-s 999999999 --least 999999999")}"
+    first = run_todo(cut, "", options)
+    expect first.stdout.starts_with("done ")
+    expect run_todo(cut, first.stdout, options) == CommandResult { ..first, stdout: "" }
   })
 }

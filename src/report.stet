@@ -24,6 +24,17 @@ pub fn work_order(order: Order) -> Text {
   if unfilmed_warning(order) is some(warning) { "{work}{warning}\n" } else { work }
 }
 
+// Writes the new work as a sheet will list it once it's finished.
+pub fn done_lines(order: Order) -> Text {
+  var lines = ""
+  for shot in order.changes.new_work.names() {
+    set = order.changes.new_work.by_shot[shot]
+    if not set.runs.is_empty() { lines.add("done {shot} {frame_list(set)}\n") }
+  }
+
+  lines
+}
+
 pub fn unfilmed_warning(order: Order) -> Text? {
   count = order.unfilmed.count()
   if count == 0 { none } else { "{count.with_noun("frame")} seen but never filmed." }

@@ -104,3 +104,14 @@ test "a line of any one character is skipped or refused" {
     expect (code, complaint("{char}") == "nothing") == (code, char == '#' or "{char}".is_blank())
   }
 }
+
+// A report prints a shot's name with its accents composed, and that goes into the sheet.
+test "a name that's accepted is still accepted as it's printed, and names the same shot" {
+  for code in 0..0x30000 {
+    char = Char.of(u32(code)) else continue
+    typed = "a{char}"
+    if unicode.nfc(typed) == typed { continue }
+    sheet = read("done {typed} 1") catch _ { continue }
+    expect read("done {sheet.done.names()[0]} 1").done == sheet.done
+  }
+}

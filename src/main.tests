@@ -2,6 +2,7 @@
 import unicode
 import server/scenarios { CommandResult, run_command, start_command }
 import ./model { Edit, last_line, printed, row_names }
+import ./sheet_model { Draft }
 
 const first_cut = """
   frame 0         10        20        30        40
@@ -397,5 +398,62 @@ test "--as-done's lines can be read back, for odd names and at the limits of fra
     first = run_todo(cut, "", options)
     expect first.stdout.starts_with("done ")
     expect run_todo(cut, first.stdout, options) == CommandResult { ..first, stdout: "" }
+  })
+}
+
+test "todo agrees with going through the sheet frame by frame" (
+  cut: Edit,
+  draft: Draft,
+  a: Spare,
+  b: Spare,
+) with scenarios {
+  sheet = draft.without_bad_lines()
+  expected = sheet.work_for(cut.seen(), max(a, b), min(a, b))
+  options = "--spare {max(a, b)} --least {min(a, b)}"
+  with_tool(() => {
+    run = run_todo(cut.drawing(), sheet.text(), options)
+    expect run.exit_code == (if expected.unfilmed.is_empty() { 0 } else { 4 }) and run.stderr == ""
+    expect run.stdout.ends_with("{expected.totals()}\n{expected.warning()}")
+    rows = run.stdout.trim_suffix(expected.warning())
+    expect printed(rows, "new") == expected.change.new
+    expect printed(rows, "new+seen") == expected.change.new_and_seen
+    expect printed(rows, "unneeded") == expected.change.unneeded
+    expect printed(rows, "unfilmed") == expected.unfilmed
+    expect row_names(rows) == expected.row_names()
+
+    lines = run_todo(cut.drawing(), sheet.text(), "{options} --as-done")
+    expect lines.exit_code == run.exit_code and lines.stderr == expected.warning()
+    expect sheet_model.listed_as_done(lines.stdout) == expected.change.new
+    expect lines.stdout.lines().map(line => "{line.words().list()[1]} new")
+      == expected.row_names().filter(name => name.ends_with("new"))
+  })
+}
+
+test "a sheet is refused just when a done frame wasn't filmed" (draft: Draft) with scenarios {
+  with_tool(() => {
+    run = run_todo("frame 0 1", draft.text())
+    if draft.bad_line() is some(line) {
+      expect run.exit_code == 1 and run.stdout == ""
+      expect run.stderr.starts_with("visframes: sheet.txt:{line}:")
+    } else {
+      expect run.exit_code == 0 and printed(run.stdout, "unneeded") == draft.done_frames()
+    }
+  })
+}
+
+test "with --as-done's lines added, neither the edit nor a part of it has new work" (
+  cut: Edit,
+  draft: Draft,
+  a: Spare,
+  b: Spare,
+) with scenarios {
+  sheet = draft.without_bad_lines().text()
+  options = "--spare {max(a, b)} --least {min(a, b)} --as-done"
+  with_tool(() => {
+    first = run_todo(cut.drawing(), sheet, options)
+    expect run_todo(cut.drawing(), sheet + first.stdout, options)
+      == CommandResult { ..first, stdout: "" }
+    trimmed = run_todo(Edit { ..cut, rest: [] }.drawing(), sheet + first.stdout, options)
+    expect trimmed.stdout == "" and trimmed.exit_code is 0 | 4
   })
 }

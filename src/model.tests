@@ -211,7 +211,7 @@ pub fn list_totals(seen: Frames, needed: Frames, spare: Int) -> Text {
   "{how_many(seen)} seen, {needed.size.with_commas()} needed with {spare} spare at each end."
 }
 
-fn how_many(frames: Frames) -> Text {
+pub fn how_many(frames: Frames) -> Text {
   if frames.size == 1 { "1 frame" } else { "{frames.size.with_commas()} frames" }
 }
 

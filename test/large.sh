@@ -32,3 +32,22 @@ printf 'frame 0           999999999\nV1    [a 0       ]\n' > longest
 printf 'frame 0           2073600\nV1    [a 0 200%%  ]\n' > fast
 expect_last_line '999,999,999 frames seen, 1,000,000,007 needed with 8 spare at each end.' list longest
 expect_last_line '0 frames of new work (0 seen), 997,926,399 no longer needed.' compare longest fast -s 0
+
+# Sheets of 100,000 lines: two for each shot of the wide edit, and then all for one shot, backward.
+awk 'BEGIN {
+  for (i = 0; i < 50000; i++) print "done sh" i " 1001-1018,1031\nfilmed sh" i " 1001-1044"
+}' > many
+awk 'BEGIN { for (i = 99999; i >= 0; i--) print "done a " i * 10000 "-" i * 10000 + 8999 }' > one
+# Each shot shows 1001-1010 and 1031-1040, so 1024-1030 and 1032-1044 are new. The logo adds 36.
+expect_last_line '1,000,036 frames of new work (450,020 seen), 0 no longer needed.' todo wide many
+expect_last_line '99,999,999 frames of new work (99,999,999 seen), 0 no longer needed.' todo longest one -s 0
+
+"$PROGRAM" todo longest one --least 8 --as-done > finished
+cat finished >> one
+expect_last_line 'No new work, and every frame is still needed.' todo longest one --least 8
+
+# The longest plain range, 100,000 times over, and the fast clip's day as one stepped range.
+awk 'BEGIN { for (i = 0; i < 100000; i++) print "done a 0-999999999" }' > whole
+echo 'done a 0-4147198x2' > stepped
+expect_last_line '0 frames of new work (0 seen), 1 no longer needed.' todo longest whole -s 0
+expect_last_line 'No new work, and every frame is still needed.' todo fast stepped

@@ -129,6 +129,8 @@ pub fn FrameSet.without(self, other: FrameSet) -> FrameSet {
 }
 
 pub fn FrameSet.clipped(self, span: Span) -> FrameSet {
+  claim every frame: Int { result.has(frame) == (@has(frame) and span.has(frame)) }
+
   FrameSet.of(@runs.map(run => Span {
     start: max(run.start, span.start),
     end: min(run.end, span.end),

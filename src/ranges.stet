@@ -1,6 +1,6 @@
 // Reads frames as a report writes them: 1-5,9,20-26x2.
 import ./clips { Frame, max_frame }
-import ./frames { Span }
+import ./frames { Span, covers }
 import ./ruler { read_frame }
 import ./tokens { Token }
 
@@ -9,6 +9,10 @@ type Step = Int where 1 <= it <= max_frame
 // Both ends are included.
 pub data Range { column: Int, first: Frame, last: Frame, step: Step }
   where first <= last and (last - first) % step == 0
+
+pub spec fn Range.has(self, frame: Int) -> Bool {
+  @first <= frame <= @last and (frame - @first) % @step == 0
+}
 
 pub fn read_list(word: Token) -> List<Range> {
   var ranges = List<Range>(), at = 0
@@ -59,9 +63,17 @@ fn part(word: Token, at: Int, text: Str) -> Token {
 
 // A plain range is one span, however long it is. A stepped one is listed frame by frame.
 pub fn Range.spans(self) -> List<Span> {
+  claim every frame: Int { covers(result, frame) == @has(frame) }
+
   if @step == 1 { return [Span { start: @first, end: @last + 1 }] }
-  List.filled_by((@last - @first) / @step + 1, at => {
+  spans = List.filled_by((@last - @first) / @step + 1, at => {
     frame = @first + at * @step
     Span { start: frame, end: frame + 1 }
   })
+
+  prove every frame: Int {
+    if @has(frame) { spans[(frame - @first) / @step].has(frame) }
+  }
+
+  spans
 }

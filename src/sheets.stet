@@ -3,15 +3,30 @@ import unicode
 import ./clips { max_frame }
 import ./frames { FrameSet, Span }
 import ./ranges { Range }
-import ./shots { ShotFrames }
+import ./shots { ShotFrames, lists }
 import ./tokens { BadText, Token }
 
-pub type Sheet { pub readonly filmed: Map<Text, Span>, pub readonly done: ShotFrames }
+pub type Sheet { pub readonly filmed: Map<Text, Range>, pub readonly done: ShotFrames }
+  claim every shot: Text, frame: Int {
+    if @done.has(shot, frame) { is_filmed(@filmed, shot, frame) }
+  }
+
+pub spec fn is_filmed(filmed: Map<Text, Range>, shot: Text, frame: Int) -> Bool {
+  if filmed.get(shot) is some(range) {
+    range.first <= frame <= range.last
+  } else {
+    0 <= frame <= 999_999_999
+  }
+}
 
 // One range of a `done` line.
 data Done { line: Int, shot: Text, range: Range }
 
-type Reader { filmed: Map<Text, Span> = Map(), done: List<Done> = [] }
+spec fn names(done: [Done], shot: Text, frame: Int) -> Bool {
+  any entry in done { entry.shot == shot and entry.range.has(frame) }
+}
+
+type Reader { filmed: Map<Text, Range> = Map(), done: List<Done> = [] }
 
 pub fn read(text: Str) -> Sheet {
   var reader = Reader {}
@@ -38,16 +53,30 @@ fn Reader.read_line(edit self, line: Int, words: [Token]) {
   }
 
   if @filmed.has(shot) { fail name.mistake("this shot already has a 'filmed' line") }
-  range = ranges.read_plain(listed)
-  @filmed[shot] = Span { start: range.first, end: range.last + 1 }
+  @filmed[shot] = ranges.read_plain(listed)
 }
 
 // A shot's `filmed` line may come after its `done` lines, so those are checked at the end.
-fn Sheet.of(take filmed: Map<Text, Span>, done: [Done]) -> Sheet {
+fn Sheet.of(take filmed: Map<Text, Range>, done: [Done]) -> Sheet {
+  claim succeeds == every entry in done {
+    every frame: Int {
+      if entry.range.has(frame) { is_filmed(old filmed, entry.shot, frame) }
+    }
+  }
+
+  claim if succeeds {
+    result.filmed == old filmed
+      and every shot: Text, frame: Int { result.done.has(shot, frame) == names(done, shot, frame) }
+  }
+
   for entry in done { entry.check_filmed(filmed_span(filmed, entry.shot)) }
 
   var spans = Map<Text, List<Span>>()
-  for entry in done {
+  for at, entry in done {
+    invariant every shot: Text, frame: Int {
+      lists(spans, shot, frame) == names(done[..at], shot, frame)
+    }
+
     spans.get_or_insert(entry.shot, []).append(entry.range.spans())
   }
 
@@ -55,6 +84,11 @@ fn Sheet.of(take filmed: Map<Text, Span>, done: [Done]) -> Sheet {
 }
 
 fn Done.check_filmed(self, filmed: Span) {
+  claim succeeds == every frame: Int {
+    if @range.has(frame) { filmed.has(frame) }
+  }
+
+  prove @range.has(@range.first) and @range.has(@range.last)
   if filmed.start <= @range.first and @range.last < filmed.end { return }
   frame = if @range.first < filmed.start { @range.first } else { @range.last }
   fail BadText {
@@ -65,6 +99,10 @@ fn Done.check_filmed(self, filmed: Span) {
 }
 
 pub fn Sheet.filmed_part(self, shots: ShotFrames) -> ShotFrames {
+  claim every shot: Text, frame: Int {
+    result.has(shot, frame) == (shots.has(shot, frame) and is_filmed(@filmed, shot, frame))
+  }
+
   var by_shot = Map<Text, FrameSet>()
   for shot, set in shots.by_shot { by_shot[shot] = set.clipped(filmed_span(@filmed, shot)) }
   ShotFrames { by_shot }
@@ -72,6 +110,9 @@ pub fn Sheet.filmed_part(self, shots: ShotFrames) -> ShotFrames {
 
 // With no `filmed` line, it's every frame that a sheet can name. Work on a later one could never be
 // recorded as done.
-fn filmed_span(filmed: Map<Text, Span>, shot: Text) -> Span {
-  filmed.get(shot) else Span { start: 0, end: max_frame + 1 }
+fn filmed_span(filmed: Map<Text, Range>, shot: Text) -> Span {
+  claim every frame: Int { result.has(frame) == is_filmed(filmed, shot, frame) }
+
+  range = filmed.get(shot) else return Span { start: 0, end: max_frame + 1 }
+  Span { start: range.first, end: range.last + 1 }
 }

@@ -16,7 +16,8 @@ test "a shot's done lines add up, in any order" {
   text = "done a 20-24x2,3-9\r\n  done   b 1  \nfilmed a 1-24\n\ndone a 8-10,1,21"
   expect done_runs(text, "a") == [(1, 1), (3, 10), (20, 22), (24, 24)]
   expect done_runs(text, "b") == [(1, 1)]
-  expect read(text).filmed == Map.of_pairs([("a", Span { start: 1, end: 25 })])
+  expect read(text).filmed
+    == Map.of_pairs([("a", Range { column: 9, first: 1, last: 24, step: 1 })])
 }
 
 test "shots are named as in a timeline" {

@@ -63,4 +63,12 @@ pub fn ShotFrames.without(self, other: ShotFrames) -> ShotFrames {
   ShotFrames { by_shot }
 }
 
-pub fn ShotFrames.within(self, other: ShotFrames) -> ShotFrames { @without(@without(other)) }
+pub fn ShotFrames.within(self, other: ShotFrames) -> ShotFrames {
+  claim every shot: Text {
+    every frame: Int {
+      result.has(shot, frame) == (@has(shot, frame) and other.has(shot, frame))
+    }
+  }
+
+  @without(@without(other))
+}

@@ -42,10 +42,6 @@
 - Only the first mistake in a timeline is reported, with its line and column, and no report is printed. A file that isn't UTF-8 is refused as a whole, with no line.
 
 ### Sheets and `todo`
-- A sheet has lines `filmed SHOT RANGE`, once at most for each shot, and `done SHOT FRAMES`, which add up. A done frame has to be filmed.
-- A seen frame that wasn't filmed is `unfilmed`, brings no spare frames and makes the exit code 4.
-- A seen, filmed frame is short if a filmed frame within `--least` of it isn't done. New work is the filmed frames within `--spare` of a short one that aren't done.
-- A done frame is unneeded unless it's within `--spare` of a seen, filmed frame.
 - The rules above for names, comments, line ends and invisible characters hold in a sheet too. Only spaces separate its words, so `=` is refused, even as a row by itself.
 - `done` accepts `5-5`, `1-3x2` and `1-9x1`, though a report writes those another way. It refuses `none`, and a step on a single frame, as in `5x2`. `filmed` refuses any step, even `x1`.
 - The mistake that's reported is the first line that can't be read or is a second `filmed`. If there's none, it's the first `done` range with an unfilmed frame. The sheet isn't opened if the timeline has a mistake.

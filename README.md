@@ -1,6 +1,6 @@
 # visframes
 
-Reads a film edit that's drawn as text, and says which source frames of each shot reach the screen. Given two edits, it tells effects artists which frames need new work and which are no longer needed.
+Reads a film edit that's drawn as text, and says which source frames of each shot reach the screen. Given two edits, or an edit and a sheet of what's filmed and done, it tells effects artists which frames need new work and which are no longer needed.
 
 Build it with `stet release -o out/visframes`. Here is examples/cut1.txt:
 
@@ -42,8 +42,51 @@ Build it with `stet release -o out/visframes`. Here is examples/cut1.txt:
 
 - `--spare N` sets how many spare frames go at both ends of each run of seen frames. It's 8 by default. None go below frame 0.
 - A range includes both its ends, and `3001-3047x2` is every second frame.
-- `-` in place of a file reads standard input.
-- The exit code is 0 for a report, 1 for a mistake in a timeline, 2 for a bad command line or an unreadable file, and 3 if the report couldn't be written. A closed pipe, as with `| head`, ends it quietly with 141.
+- `-` in place of a file reads standard input, for one file at most.
+- The exit code is 0 for a report, 1 for a mistake in a timeline or a sheet, 2 for a bad command line or an unreadable file, 3 if the report couldn't be written, and 4 if `todo` finds a seen frame that wasn't filmed. A closed pipe, as with `| head`, ends it quietly with 141.
+
+## Ordering work against a sheet
+`compare` only knows the previous edit. `todo` goes by a sheet of what's been filmed and what's done, such as examples/sheet.txt:
+
+    # The chase: what's been filmed, and the work that's finished
+    filmed sh010 1001-1100
+    filmed sh020 2001-2024
+    done rain 93-158
+    done sh010 1001-1018,1031-1076
+    done sh015 493-536
+    done sh020 2001-2020
+
+Each line has three words, separated by spaces, and the lines may come in any order. Comments, blank lines, shot names and the limit on frames are as in a timeline. An empty sheet is valid.
+- `filmed` gives one plain range or one frame, once at most for each shot. Without it, every frame from 0 to 999,999,999 counts as filmed.
+- `done` gives finished frames as a report writes them. They may overlap, and a shot's lines add up. A done frame that wasn't filmed is a mistake.
+
+`todo` takes the edit and then the sheet:
+
+    $ out/visframes todo examples/cut2.txt examples/sheet.txt
+    shot   status    count  frames
+    sh010  new          12  1019-1030
+    sh010  new+seen     12  1019-1030
+    sh010  unneeded     18  1059-1076
+    sh015  unneeded     44  493-536
+    sh020  new           4  2021-2024
+    sh020  new+seen      4  2021-2024
+    sh020  unfilmed      1  2025
+
+    16 frames of new work (16 seen), 62 no longer needed.
+    1 frame seen but never filmed.
+
+- **unfilmed** frames are seen but weren't filmed. They bring no spare frames and are never ordered.
+- A seen, filmed frame is *short* if any filmed frame within K of it, itself included, isn't done. `--least K` can't be above `--spare N`. It's 0 by default, so an edit may use up its spare frames for free.
+- **new** frames are filmed, not done, and within N of a short frame. So a short frame gets its full spare again, and the shot's other ends are left alone.
+- **unneeded** frames are done, but not within N of a seen, filmed frame. That includes shots that are hidden or out of the edit.
+
+`--as-done` prints only the new work, as lines to add to the sheet once it's finished. The line about unfilmed frames then goes to standard error. The program never writes the sheet.
+
+    $ out/visframes todo examples/cut2.txt examples/sheet.txt --as-done 2> /dev/null
+    done sh010 1019-1030
+    done sh020 2021-2024
+
+A sheet of 100,000 lines takes under a second, and a plain range costs no more for being long. A stepped range, such as `1040-1046x2`, is worked out frame by frame, each time that it's listed. That takes about 50 bytes of memory for each frame, or about 150 if the frames between are new work.
 
 ## Drawing a timeline
 Use UTF-8, a fixed-width font and no tabs. Blank lines, and lines that begin with `#`, are skipped.
@@ -75,7 +118,7 @@ Use UTF-8, a fixed-width font and no tabs. Blank lines, and lines that begin wit
 So that the arithmetic stays exact, frames go up to 999,999,999, and speeds up to 100000% with four decimals. An edit of 100,000 clips on up to 1,000 tracks takes under a second, and beyond that the time grows with the tracks times the clips. Clips faster than 100% are worked out frame by frame, which takes about 50 bytes of memory for each.
 
 ## What's proved and what's tested
-The proofs start from a line that's been split into brackets, slashes and words, each with its column. They stop at the sets of frames and their counts, before those are printed.
+The proofs start from a line that's been split into brackets, slashes and words, each with its column. For a sheet, they start from the ranges that were read. They stop at the sets of frames and their counts, before those are printed.
 
 Proved, of reading a line:
 - A ruler is accepted just when it has two or more rising frames, and doesn't start before the one above ends. It then has the numbers that were drawn.
@@ -88,18 +131,27 @@ Proved, of reading a line:
 
 Proved, for any clips and tracks:
 - A source frame counts as seen just when a clip shows it at a moment when no higher track hides it, at any speed.
-- The needed frames are just those from 0 up that are within the spare distance of a seen frame.
-- New work is just what's needed now and wasn't before, and the unneeded frames are just the reverse. A frame on screen is never unneeded.
-- A shot that shows no source frame that it didn't show before has no new work, however it's moved.
+- In `list` and `compare`, the needed frames are just those from 0 up that are within the spare distance of a seen frame.
+- In `compare`, new work is just what's needed now and wasn't before, and the unneeded frames are just the reverse. A frame on screen is never unneeded.
+- In `compare`, a shot that shows no source frame that it didn't show before has no new work, however it's moved.
 - A shot's count is the number of frames in its set, and a total is the sum of those over the shots.
 
+Proved, of `todo`:
+- A sheet's ranges are accepted just when every done frame was filmed. A shot's done frames are then just those in its `done` ranges.
+- The unfilmed, new, new+seen and unneeded frames are just those that the rules above give.
+- Every frame on screen is exactly one of done, new and unfilmed, and none is unneeded. No frame is ordered that's done, unfilmed or beyond a sheet's limit.
+- Once a shot's new frames are done too, it has no new work with the same options, in that edit or any that shows only source frames that it showed. That `--as-done` prints those frames, and that they're read back, is only tested.
+- Moving a shot without changing which of its frames are seen leaves its new work as it was.
+
 Only tested:
+- Reading a sheet's lines into shots and ranges, refusing a second `filmed`, and which line a mistake names.
 - Splitting a line, and so which column each bracket and slash is in. It's only proved that they come from left to right, without overlapping.
 - Telling rulers, ticks, tracks and comments apart, and handing each track on to be read and added. Checking the ticks, and refusing a comment or a lone word that could pass for something else.
 - That the limit on speeds is the one given above, since the proofs take it from the code.
-- That each command passes on the right files and `--spare`. The printed report: its ranges, the order of its rows, and that each count is in the right place. The messages and exit codes.
-- That no drawing crashes the program. Indexes and overflow are checked as it runs.
+- That each command passes on the right files and options. The printed report: its ranges, the order of its rows, and that each count is in the right place. The messages and exit codes.
+- That no drawing or sheet crashes the program. Indexes and overflow are checked as it runs.
 
-The tests compare the program with two others, which use none of its code:
-- src/model.tests draws random edits and plays them a frame at a time. They have several sections, rulers that aren't to scale, speeds with decimals and source frames near 0. Both commands' rows and totals have to agree with it.
+The tests compare the program with three others, which use none of its code:
+- src/model.tests draws random edits and plays them a frame at a time. They have several sections, rulers that aren't to scale, speeds with decimals and source frames near 0. The rows and totals of `list` and `compare` have to agree with it.
+- src/sheet_model.tests writes random sheets for those edits, and follows `todo`'s rules a frame at a time. The report, the lines from `--as-done` and the exit code have to agree with it.
 - src/reference.tests is a second reader of drawings. Given random edits with up to three slips, and a sample with each of 21 slips at every position, the program has to refuse the same line or read the same clips. A slip that leaves another exact drawing, such as a wrong digit in a label, can't be noticed.

@@ -14,7 +14,7 @@ import ./tokens { BadText }
 // Works out which source frames of an edit reach the screen.
 data Options {
   spare: Frame = 8,  // frames to add at each end of what's seen
-  least: Frame?,     // for todo: top up an end with fewer spare frames done than this, 0 by default
+  least: Frame?,     // for todo: top up ends with fewer than K spare frames done
   as_done: Bool,     // for todo: print the new work as lines for the sheet
   command: Command,
 }

@@ -380,6 +380,21 @@ test "--as-done prints nothing if there's no new work, and leaves the sheet alon
   })
 }
 
+const example_sheet: [u8] = embed "../examples/sheet.txt"
+
+test "the README's examples of todo" with scenarios {
+  with_tool(() => {
+    scenarios.write_file("sheet", example_sheet)
+    expect run_command("todo - sheet", input: cut2).stdout.ends_with("""
+      16 frames of new work (16 seen), 62 no longer needed.
+      1 frame seen but never filmed.
+
+      """)
+    expect run_command("todo - sheet --as-done", input: cut2).stdout
+      == "done sh010 1019-1030\ndone sh020 2021-2024\n"
+  })
+}
+
 test "--as-done is only for todo" with scenarios {
   with_tool(() => {
     other = each("list first", "compare first first")

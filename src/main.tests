@@ -2,7 +2,7 @@
 import unicode
 import server/scenarios { CommandResult, run_command, start_command }
 import ./model { Edit, last_line, printed, row_names }
-import ./sheet_model { Draft }
+import ./sheet_model { Plan }
 
 const first_cut = """
   frame 0         10        20        30        40
@@ -418,11 +418,11 @@ test "--as-done's lines can be read back, for odd names and at the limits of fra
 
 test "todo agrees with going through the sheet frame by frame" (
   cut: Edit,
-  draft: Draft,
+  plan: Plan,
   a: Spare,
   b: Spare,
 ) with scenarios {
-  sheet = draft.without_bad_lines()
+  sheet = plan.draft(cut.seen()).without_bad_lines()
   expected = sheet.work_for(cut.seen(), max(a, b), min(a, b))
   options = "--spare {max(a, b)} --least {min(a, b)}"
   with_tool(() => {
@@ -444,7 +444,9 @@ test "todo agrees with going through the sheet frame by frame" (
   })
 }
 
-test "a sheet is refused just when a done frame wasn't filmed" (draft: Draft) with scenarios {
+test "a sheet is refused just when a done frame wasn't filmed" (cut: Edit, plan: Plan)
+    with scenarios {
+  draft = plan.draft(cut.seen())
   with_tool(() => {
     run = run_todo("frame 0 1", draft.text())
     if draft.bad_line() is some(line) {
@@ -458,11 +460,11 @@ test "a sheet is refused just when a done frame wasn't filmed" (draft: Draft) wi
 
 test "with --as-done's lines added, neither the edit nor a part of it has new work" (
   cut: Edit,
-  draft: Draft,
+  plan: Plan,
   a: Spare,
   b: Spare,
 ) with scenarios {
-  sheet = draft.without_bad_lines().text()
+  sheet = plan.draft(cut.seen()).without_bad_lines().text()
   options = "--spare {max(a, b)} --least {min(a, b)} --as-done"
   with_tool(() => {
     first = run_todo(cut.drawing(), sheet, options)

@@ -2,36 +2,58 @@
 // It uses none of the program's code.
 import ./model { Frames, Shot }
 
-type Offset = Int where 0 <= it <= 70
-type Steps = Int where 0 <= it <= 60
+type Pick = Int where 0 <= it <= 11
+type Shift = Int where -12 <= it <= 12
 type Stride = Int where 1 <= it <= 3
 
-// The model's clips start near frame 0 or near frame 1000, and so do these.
-data Run { is_near_zero: Bool, offset: Offset, steps: Steps }
+// A range from near the start of a run of seen frames to near the end of one, since that's where
+// the rules differ. It may be cut down to one frame.
+data Guess { from: Pick, to: Pick, before: Shift, after: Shift }
 
-fn Run.first(self) -> Int {
-  @offset + if @is_near_zero { 0 } else { 970 }
+// Random choices for a sheet. `filmed` has an entry for each shot.
+pub data Plan {
+  filmed: [Guess?; 3],
+  done: List<(Shot, (Guess, Stride), (Guess, Stride)?)>,
+  is_filmed_last: Bool,
 }
 
-fn Run.text(self, stride: Int) -> Text {
-  if @steps == 0 { return "{@first()}" }
-  range = "{@first()}-{@first() + @steps * stride}"
-  if stride == 1 { range } else { "{range}x{stride}" }
+fn Guess.run(self, seen: Frames, shot: Shot, stride: Int) -> Run {
+  shown = seen.keys().filter(frame => frame.0 == shot).map(frame => frame.1).sorted()
+  starts = shown.filter(frame => not seen.has((shot, frame - 1))) + [1000]
+  ends = shown.reversed().filter(frame => not seen.has((shot, frame + 1))) + [1020]
+  first = max(starts[@from % starts.size] - @before, 0)
+  last = max(ends[@to % ends.size] + @after, first)
+  Run { first, last: last - (last - first) % stride, stride }
 }
 
-data DoneLine { shot: Shot, first: (Run, Stride), second: (Run, Stride)? }
+pub fn Plan.draft(self, seen: Frames) -> Draft {
+  done = @done.map(((shot, first, second)) => {
+    var runs: List<Run> = [first.0.run(seen, shot, first.1)]
+    if second is some((guess, stride)) { runs.push(guess.run(seen, shot, stride)) }
+    DoneLine { shot, runs }
+  })
 
-fn DoneLine.list(self) -> Text {
-  first = @first.0.text(@first.1)
-  if @second is some((run, stride)) { "{first},{run.text(stride)}" } else { first }
+  filmed = Shot.all.map(shot => @filmed[Int(shot)].map(guess => guess.run(seen, shot, 1)))
+  Draft { filmed, done, is_filmed_last: @is_filmed_last }
 }
 
-// `filmed` has an entry for each shot. The `done` lines may name frames that weren't filmed.
-pub data Draft { filmed: [Run?; 3], done: List<DoneLine>, is_filmed_last: Bool }
+data Run { first: Int, last: Int, stride: Int }
+
+fn Run.text(self) -> Text {
+  if @first == @last { return "{@first}" }
+  if @stride == 1 { "{@first}-{@last}" } else { "{@first}-{@last}x{@stride}" }
+}
+
+data DoneLine { shot: Shot, runs: List<Run> }
+
+fn DoneLine.list(self) -> Text { @runs.map(run => run.text()).join(",") }
+
+// A sheet whose `done` lines may name frames that weren't filmed.
+pub data Draft { filmed: List<Run?>, done: List<DoneLine>, is_filmed_last: Bool }
 
 fn Draft.lines(self) -> List<Text> {
   filmed =
-    Shot.all.filter_map(shot => @filmed[Int(shot)].map(run => "filmed {shot.name} {run.text(1)}"))
+    Shot.all.filter_map(shot => @filmed[Int(shot)].map(run => "filmed {shot.name} {run.text()}"))
   done = @done.map(line => "done {line.shot.name} {line.list()}")
   if @is_filmed_last { done + filmed } else { filmed + done }
 }
@@ -40,7 +62,7 @@ pub fn Draft.text(self) -> Text { @lines().map(line => "{line}\n").join("") }
 
 fn Draft.is_filmed(self, shot: Shot, frame: Int) -> Bool {
   run = @filmed[Int(shot)] else return frame >= 0
-  run.first() <= frame <= run.first() + run.steps
+  run.first <= frame <= run.last
 }
 
 fn Draft.allows(self, line: DoneLine) -> Bool {

@@ -1,18 +1,20 @@
 # Notes
 
 ## Open questions about the spec
-- **Can a frame above 999,999,999 count as filmed?** A long clip or its spare frames can run past that limit, but a sheet can't name such a frame. If `todo` ordered it, the lines from `--as-done` would make the sheet invalid, against rule 9. So a shot with no `filmed` line counts as filmed from 0 to 999,999,999. Spare frames stop there, and a seen frame beyond it is `unfilmed`. The alternative is a higher limit for `done` lines than for timelines.
+- **In `compare --during`, is a shot that moves into the stretch new work, and one that moves out of it unneeded?** The ticket says to take the same stretch of both edits. Comparing only those would order finished frames again, and drop frames that are still on screen elsewhere, against rules 5 and 6. So the stretch says which frames to report on, and the whole of the other edit says whether they're new or unneeded. A shot that only moves across the stretch's edge gets no row. If reviewers want to see such moves, they'd need a status of their own.
 
 ## Rules that must always hold
-1. A frame is listed as seen if it reaches the screen, and never otherwise.
+1. A frame is listed as seen if it reaches the screen, and never otherwise. With `--during`, it has to reach it during the stretch.
 2. A straight cut never drops or doubles a frame.
 3. Both shots count as visible throughout a dissolve.
 4. In `list` and `compare`, every seen frame is needed, with its spare frames on both sides, and nothing else is.
-5. In `compare`, new work is just what's needed now and wasn't before. In any command, a frame that's still needed is never called unneeded.
+5. In `compare`, new work is just what's needed now and wasn't before. With `--during`, it's the part of that which the stretch needs. In any command, a frame that's still needed, anywhere in the edit, is never called unneeded.
 6. Moving a shot without changing which of its source frames are seen never creates new work.
 7. A drawing that doesn't give exact frames is refused, and never guessed at.
 8. In `todo`, every frame on screen is exactly one of done, new and unfilmed, and none is unneeded. No done or unfilmed frame is ever ordered.
 9. Once the lines from `--as-done` are added to the sheet, it's still valid. With the same options, there's then no new work for that edit, or for any that shows only source frames that it showed.
+10. Two stretches that meet lose nothing: the frames that `list` sees during either are just those that it sees during the two taken as one.
+11. A stretch that takes in the whole of every edit given prints the same report as no `--during`.
 
 ## Other rules
 ### Decided by the owner
@@ -24,6 +26,7 @@
 - A fast clip's length has no limit. At about 50 bytes a frame, the longest would need about 50 GB.
 - Shots may be named in Hebrew or Arabic. Columns are counted in the order of typing, however an editor shows them.
 - A speed may have an exponent, and `5e1%` is exactly 50%.
+- A shot with no `filmed` line counts as filmed from 0 to 999,999,999, the highest frame that a sheet can name. In `todo`, spare frames stop there, and a seen frame beyond it is `unfilmed`.
 
 ### Timelines
 - Shots are matched by name, and capitals matter. Two ways of typing the same accent are one name. A name can't hold a space, a bracket, a slash or `=`.
@@ -46,3 +49,8 @@
 - `done` accepts `5-5`, `1-3x2` and `1-9x1`, though a report writes those another way. It refuses `none`, and a step on a single frame, as in `5x2`. `filmed` refuses any step, even `x1`.
 - The mistake that's reported is the first line that can't be read or is a second `filmed`. If there's none, it's the first `done` range with an unfilmed frame. The sheet isn't opened if the timeline has a mistake.
 - `--least` and `--as-done` may come before the command, as `--spare` may. Even `--least 0` is refused with another command.
+
+### Stretches
+- `--during` accepts `5-5`, and refuses any step, even `x1`. It may come before the command, and if it's given twice, the last one counts.
+- In `compare --during`, `new+seen` is the new work that's on screen during the stretch. A new frame that's spare there, and seen just outside it, is only `new`.
+- The reports for two stretches may name the same frame, as where the spare frames of one are seen in the other. So their totals needn't add up to the whole edit's.

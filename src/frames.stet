@@ -8,6 +8,10 @@ pub spec fn Span.has(self, frame: Int) -> Bool { @start <= frame < @end }
 
 pub fn Span.size(self) -> Int { max(@end - @start, 0) }
 
+pub fn Span.overlap(self, other: Span) -> Span {
+  Span { start: max(@start, other.start), end: min(@end, other.end) }
+}
+
 pub spec fn covers(spans: [Span], frame: Int) -> Bool {
   any span in spans { span.has(frame) }
 }
@@ -131,10 +135,7 @@ pub fn FrameSet.without(self, other: FrameSet) -> FrameSet {
 pub fn FrameSet.clipped(self, span: Span) -> FrameSet {
   claim every frame: Int { result.has(frame) == (@has(frame) and span.has(frame)) }
 
-  FrameSet.of(@runs.map(run => Span {
-    start: max(run.start, span.start),
-    end: min(run.end, span.end),
-  }))
+  FrameSet.of(@runs.map(run => run.overlap(span)))
 }
 
 pub fn FrameSet.add_all(edit self, other: FrameSet) {

@@ -1,5 +1,5 @@
 // Stacked tracks of clips, and which source frames reach the screen.
-import ./clips { Clip }
+import ./clips { Clip, max_frame }
 import ./frames { FrameSet, Span, covers }
 import ./shots { ShotFrames, lists }
 
@@ -31,10 +31,33 @@ pub spec fn Timeline.reaches_screen(self, shot: Text, frame: Int) -> Bool {
   }
 }
 
+pub spec fn shows_during(clip: Clip, above: [Track], times: Span, shot: Text, frame: Int) -> Bool {
+  clip.shot == shot and any time in clip.start..clip.end {
+    times.has(time) and clip.shown_at(time) == frame and not is_hidden(above, time)
+  }
+}
+
+pub spec fn Timeline.reaches_screen_during(self, times: Span, shot: Text, frame: Int) -> Bool {
+  any level in 0..@tracks.size {
+    any clip in @tracks[level].clips { shows_during(clip, @tracks[..level], times, shot, frame) }
+  }
+}
+
 // A shot that's wholly hidden is in the result too, with no frames.
 pub fn Timeline.seen(self) -> ShotFrames {
   claim every shot: Text {
     every frame: Int { result.has(shot, frame) == @reaches_screen(shot, frame) }
+  }
+
+  @seen_during(Span { start: 0, end: max_frame + 1 })
+}
+
+// The result has each shot with a clip at those times, even if it's hidden throughout.
+pub fn Timeline.seen_during(self, times: Span) -> ShotFrames {
+  claim every shot: Text {
+    every frame: Int {
+      result.has(shot, frame) == @reaches_screen_during(times, shot, frame)
+    }
   }
 
   var seen = Map<Text, List<Span>>(), hidden = FrameSet.of([])
@@ -43,12 +66,14 @@ pub fn Timeline.seen(self) -> ShotFrames {
     invariant every shot: Text {
       every frame: Int {
         lists(seen, shot, frame) == any done in 0..level {
-          any clip in @tracks[done].clips { shows(clip, @tracks[..done], shot, frame) }
+          any clip in @tracks[done].clips {
+            shows_during(clip, @tracks[..done], times, shot, frame)
+          }
         }
       }
     }
 
-    track.add_seen(edit seen, hidden)
+    track.add_seen(edit seen, hidden, times)
     hidden.add_all(track.opaque_times())
   }
 
@@ -77,26 +102,35 @@ fn Track.opaque_times(self) -> FrameSet {
   filled.without(FrameSet.of(@clips.flat_map(clip => clip.see_through())))
 }
 
-spec fn shows_outside(clip: Clip, hidden: FrameSet, frame: Int) -> Bool {
-  any time in clip.start..clip.end { clip.shown_at(time) == frame and not hidden.has(time) }
+spec fn shows_outside(clip: Clip, hidden: FrameSet, times: Span, frame: Int) -> Bool {
+  any time in clip.start..clip.end {
+    times.has(time) and clip.shown_at(time) == frame and not hidden.has(time)
+  }
 }
 
-fn Track.add_seen(self, edit seen: Map<Text, List<Span>>, hidden: FrameSet) {
+fn Track.add_seen(self, edit seen: Map<Text, List<Span>>, hidden: FrameSet, times: Span) {
   claim every shot: Text {
     every frame: Int {
       lists(seen, shot, frame)
-        == (lists(old seen, shot, frame)
-          or any clip in @clips { clip.shot == shot and shows_outside(clip, hidden, frame) })
+        == (lists(old seen, shot, frame) or any clip in @clips {
+          clip.shot == shot and shows_outside(clip, hidden, times, frame)
+        })
     }
   }
 
   for clip in @clips {
-    seen.get_or_insert(clip.shot, []).append(visible_source(clip, hidden))
+    if clip.span().overlap(times).size() > 0 {
+      seen.get_or_insert(clip.shot, []).append(visible_source(clip, hidden, times))
+    }
   }
 }
 
-fn visible_source(clip: Clip, hidden: FrameSet) -> List<Span> {
-  claim every frame: Int { covers(result, frame) == shows_outside(clip, hidden, frame) }
+// The clip isn't trimmed to the times, since a new start would round a slow or fast one
+// differently.
+fn visible_source(clip: Clip, hidden: FrameSet, times: Span) -> List<Span> {
+  claim every frame: Int {
+    covers(result, frame) == shows_outside(clip, hidden, times, frame)
+  }
 
-  hidden.gaps_in(clip.span()).flat_map(part => clip.source_during(part))
+  hidden.gaps_in(clip.span().overlap(times)).flat_map(part => clip.source_during(part))
 }

@@ -1,4 +1,5 @@
 // What a new edit changes for the effects artists.
+import ./frames { Span }
 import ./shots { ShotFrames }
 import ./timeline { Timeline }
 
@@ -61,5 +62,17 @@ pub fn compare(earlier: Timeline, later: Timeline, spare: Size) -> Changes {
     new_work: needed.without(needed_before),
     new_and_seen: seen.without(needed_before),
     unneeded: needed_before.without(needed),
+  }
+}
+
+// The part of the changes that belongs to a stretch. Comparing only the two stretches would take a
+// shot that has moved into it for new work, and one that has moved out for unneeded.
+pub fn compare_during(earlier: Timeline, later: Timeline, spare: Size, times: Span) -> Changes {
+  whole = compare(earlier, later, spare)
+  seen = later.seen_during(times)
+  Changes {
+    new_work: whole.new_work.within(seen.with_spare(spare)),
+    new_and_seen: whole.new_and_seen.within(seen),
+    unneeded: whole.unneeded.within(earlier.seen_during(times).with_spare(spare)),
   }
 }

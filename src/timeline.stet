@@ -125,8 +125,7 @@ fn Track.add_seen(self, edit seen: Map<Text, List<Span>>, hidden: FrameSet, time
   }
 }
 
-// The clip isn't trimmed to the times, since a new start would round a slow or fast one
-// differently.
+// The clip isn't trimmed to the times, since a new start would round its speed differently.
 fn visible_source(clip: Clip, hidden: FrameSet, times: Span) -> List<Span> {
   claim every frame: Int {
     covers(result, frame) == shows_outside(clip, hidden, times, frame)

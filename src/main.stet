@@ -8,18 +8,21 @@ import ./drawing
 import ./orders { Order }
 import ./report
 import ./sheets
+import ./stretches { Stretch }
 import ./timeline { Timeline }
 import ./tokens { BadText }
 
 // Works out which source frames of an edit reach the screen.
 data Options {
   spare: Frame = 8,  // frames to add at each end of what's seen
+  during: Stretch?,  // for list and compare: report on these frames of the timeline
   least: Frame?,     // for todo: top up ends with fewer than K spare frames done
   as_done: Bool,     // for todo: print the new work as lines for the sheet
   command: Command,
 }
   where least is none or command is :todo(_, _), "--least is only for todo",
     not as_done or command is :todo(_, _), "--as-done is only for todo",
+    during is none or command is not :todo(_, _), "--during is only for list and compare",
     (least else 0) <= spare, "--least is above --spare"
 
 type Command =
@@ -30,7 +33,7 @@ type Command =
   | todo(timeline: cli.FileOrDash, sheet: cli.FileOrDash)
 
 Options is cli.Cli {
-  spare as "-s --spare N", least as "--least K", command as "COMMAND"
+  spare as "-s --spare N", during as "--during A-B", least as "--least K", command as "COMMAND"
 }
 
 fn read_file<T: Owned>(file: cli.FileOrDash, parse: fn(Str) -> T fails BadText) -> T {
@@ -49,9 +52,23 @@ data Outcome { output: Text, warning: Text? = none, exit_code: u8 = 0 }
 
 fn run(options: Options) -> Outcome {
   match options.command {
-    :list(file) => Outcome { output: report.listing(read_timeline(file).seen(), options.spare) }
-    :compare(earlier, later) => {
-      found = changes.compare(read_timeline(earlier), read_timeline(later), options.spare)
+    :list(file) => {
+      cut = read_timeline(file)
+      seen = match options.during {
+        some(stretch) => cut.seen_during(stretch.times())
+        none => cut.seen()
+      }
+
+      Outcome { output: report.listing(seen, options.spare) }
+    }
+    :compare(earlier_file, later_file) => {
+      earlier = read_timeline(earlier_file)
+      later = read_timeline(later_file)
+      found = match options.during {
+        some(stretch) => changes.compare_during(earlier, later, options.spare, stretch.times())
+        none => changes.compare(earlier, later, options.spare)
+      }
+
       Outcome { output: report.comparison(found) }
     }
     :todo(timeline_file, sheet_file) => {

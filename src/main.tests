@@ -474,3 +474,151 @@ test "with --as-done's lines added, neither the edit nor a part of it has new wo
     expect trimmed.stdout == "" and trimmed.exit_code is 0 | 4
   })
 }
+
+const three_cuts = """
+  frame 0                   40                  80                  120
+  V1    [sh010 1001 =======][sh020 2001 =======][sh030 3001 =======]
+  """
+
+test "--during lists a stretch, with spare frames at the ends that it makes" with scenarios {
+  with_tool(() => {
+    command = each("list - --during 30-79", "--during 30-79 list -")
+    expect run_command(command, input: three_cuts) == prints("""
+      shot   status  count  frames
+      sh010  seen       10  1031-1040
+      sh010  needed     26  1023-1048
+      sh020  seen       40  2001-2040
+      sh020  needed     56  1993-2048
+
+      50 frames seen, 82 needed with 8 spare at each end.
+      """)
+  })
+}
+
+test "--during takes one frame, and lists a shot that's hidden there" with scenarios {
+  cut = """
+    frame 0                   40                  80                  120
+    V2                        [sh015 501 ========]
+    V1    [sh010 1001 =======][sh020 2001 =======][sh030 3001 =======]
+    """
+  with_tool(() => {
+    stretch = each("79", "79-79", "0-5 --during 79")
+    expect run_command("list - --during {stretch} --spare 0", input: cut) == prints("""
+      shot   status  count  frames
+      sh015  seen        1  540
+      sh015  needed      1  540
+      sh020  seen        0  none
+      sh020  needed      0  none
+
+      1 frame seen, 1 needed with 0 spare at each end.
+      """)
+  })
+}
+
+test "a stretch may begin partway through a dissolve, at any speed" with scenarios {
+  cut = """
+    frame 0                   40                  80                  120
+    V2    [rain 101 150% transparent ============]
+    V1    [sh010 1001 50% ====/////sh020 2100 -100% =================]
+    """
+  with_tool(() => {
+    expect run_command("list - --during 41-52 --spare 2", input: cut) == prints("""
+      shot   status  count  frames
+      rain   seen       12  162,164-165,167-168,170-171,173-174,176-177,179
+      rain   needed     22  160-181
+      sh010  seen        5  1021-1025
+      sh010  needed      9  1019-1027
+      sh020  seen       12  2088-2099
+      sh020  needed     16  2086-2101
+
+      29 frames seen, 47 needed with 2 spare at each end.
+      """)
+  })
+}
+
+test "a stretch outside the edit has no rows" with scenarios {
+  with_tool(() => {
+    stretch = each("120-500", "999999999")
+    expect run_command("list - --during {stretch}", input: three_cuts) == prints("""
+      shot  status  count  frames
+
+      0 frames seen, 0 needed with 8 spare at each end.
+      """)
+  })
+}
+
+// Compares three_cuts with an edit that has these bars under the same ruler.
+fn compare_with_bars(bars: Str, options: Str) -> CommandResult {
+  scenarios.write_file("old.txt", three_cuts)
+  scenarios.write_file("new.txt", "{three_cuts.lines()[0]}\nV1    {bars}\n")
+  run_command("compare old.txt new.txt {options}")
+}
+
+test "compare --during gives the changes in the stretch" with scenarios {
+  bars = "[sh010 1011 =======][sh020 2011 =======][sh040 4001 =======]"
+  with_tool(() => {
+    expect compare_with_bars(bars, "--during 40-500") == prints("""
+      shot   status    count  frames
+      sh020  new          10  2049-2058
+      sh020  new+seen      2  2049-2050
+      sh020  unneeded     10  1993-2002
+      sh030  unneeded     56  2993-3048
+      sh040  new          56  3993-4048
+      sh040  new+seen     40  4001-4040
+
+      66 frames of new work (42 seen), 66 no longer needed.
+      """)
+  })
+}
+
+test "compare --during leaves out a change elsewhere, and a move across the stretch's edge"
+    with scenarios {
+  bars = each(
+    "[sh010 1011 =======][sh020 2001 =======][sh030 3001 =======]",
+    "[sh020 2001 =======][sh030 3001 =======][sh010 1001 =======]",
+  )
+  with_tool(() => {
+    expect compare_with_bars(bars, "--during 50-99")
+      == prints("No new work, and every frame is still needed.")
+  })
+}
+
+test "a mistake outside the stretch is still reported" with scenarios {
+  cut = "frame 0    5\nV1    [a 1]\nframe 5    10\nV1    [b 1"
+  with_tool(() => {
+    command = each("list -", "compare first -", "compare - first")
+    expect run_command("{command} --during 0-2", input: cut)
+      == refuses(1, "-:4:7: this '[' has no ']'")
+  })
+}
+
+test "a stretch is one frame or one plain range, within the limit" with scenarios {
+  stretch = each(
+    "79-30",
+    "1-9x2",
+    "1-9x1",
+    "1,2",
+    "1-2,4-5",
+    "1000000000",
+    "0-1000000000",
+    "",
+    "-5",
+    "5-",
+    "+5",
+    "1-2-3",
+    "1.5",
+    "none",
+    "1\u{2013}2",
+    "9".repeat(30),
+  )
+  with_tool(() => {
+    command = each("list first", "compare first first")
+    expect is_bad_command(run_command("{command} --during={stretch}"), "--during")
+  })
+}
+
+test "--during isn't for todo" with scenarios {
+  with_tool(() => {
+    expect is_bad_command(run_todo(three_cuts, "", "--during 0-39"), "only for list and compare")
+  })
+}

@@ -1,0 +1,23 @@
+// A stretch of the timeline, as --during names it.
+import ./clips { Frame }
+import ./frames { Span }
+import ./ranges
+import ./tokens { Token }
+
+// Both ends are included.
+pub data Stretch { first: Frame, last: Frame } where first <= last
+
+pub fn Stretch.times(self) -> Span { Span { start: @first, end: @last + 1 } }
+
+pub Stretch is Shown {
+  fn text(self) -> Text { "{@first}-{@last}" }
+}
+
+pub Stretch is FromText {
+  misfit = "must be one frame or a forward range such as 1200-2399, from 0 to 999999999"
+
+  fn read(text: Str) -> Stretch? {
+    range = ranges.read_plain(Token { column: 0, kind: :word, text }) catch _ { return none }
+    Stretch { first: range.first, last: range.last }
+  }
+}

@@ -1,7 +1,7 @@
 // These tests run the real main on a simulated machine.
 import unicode
 import server/scenarios { CommandResult, run_command, start_command }
-import ./model { Edit, last_line, printed, row_names }
+import ./model { Edit, Spot, Window, last_line, printed, row_names }
 import ./sheet_model { Plan }
 
 const first_cut = """
@@ -128,40 +128,46 @@ test "a reader that goes away ends the tool with 141" with scenarios {
 
 type Spare = Int where 0 <= it <= 9
 
+fn check_list(cut: Edit, spare: Spare, during: Window?) {
+  run = run_command("list - -s {spare} {during?.option() else ""}", input: cut.drawing())
+  expect run.exit_code == 0 and run.stderr == ""
+  window = during else model.all_time
+  seen = cut.seen(window)
+  needed = cut.needed(spare, window)
+  expect printed(run.stdout, "seen") == seen
+  expect printed(run.stdout, "needed") == needed
+  expect row_names(run.stdout)
+    == cut.shots(window).flat_map(shot => ["{shot.name} seen", "{shot.name} needed"])
+  expect last_line(run.stdout) == model.list_totals(seen, needed, spare)
+}
+
 test "list agrees with playing the edit frame by frame" (cut: Edit, spare: Spare) with scenarios {
-  with_tool(() => {
-    run = run_command("list - -s {spare}", input: cut.drawing())
-    expect run.exit_code == 0 and run.stderr == ""
-    seen = cut.seen()
-    needed = cut.needed(spare)
-    expect printed(run.stdout, "seen") == seen
-    expect printed(run.stdout, "needed") == needed
-    expect row_names(run.stdout)
-      == cut.shots().flat_map(shot => ["{shot.name} seen", "{shot.name} needed"])
-    expect last_line(run.stdout) == model.list_totals(seen, needed, spare)
-  })
+  with_tool(() => check_list(cut, spare, none))
+}
+
+fn check_compare(earlier: Edit, later: Edit, spare: Spare, during: Window?) {
+  scenarios.write_file("earlier", earlier.drawing())
+  options = "-s {spare} {during?.option() else ""}"
+  run = run_command("compare earlier - {options}", input: later.drawing())
+  expect run.exit_code == 0 and run.stderr == ""
+  window = during else model.all_time
+  had = earlier.needed(spare)
+  change = model.Change {
+    new: later.needed(spare, window).difference(had),
+    new_and_seen: later.seen(window).difference(had),
+    unneeded: earlier.needed(spare, window).difference(later.needed(spare)),
+  }
+
+  expect printed(run.stdout, "new") == change.new
+  expect printed(run.stdout, "new+seen") == change.new_and_seen
+  expect printed(run.stdout, "unneeded") == change.unneeded
+  expect row_names(run.stdout) == change.row_names()
+  expect last_line(run.stdout) == change.totals()
 }
 
 test "compare agrees with playing both edits" (earlier: Edit, later: Edit, spare: Spare)
     with scenarios {
-  with_tool(() => {
-    scenarios.write_file("earlier", earlier.drawing())
-    run = run_command("compare earlier - -s {spare}", input: later.drawing())
-    expect run.exit_code == 0 and run.stderr == ""
-    had = earlier.needed(spare)
-    needed = later.needed(spare)
-    change = model.Change {
-      new: needed.difference(had),
-      new_and_seen: later.seen().difference(had),
-      unneeded: had.difference(needed),
-    }
-
-    expect printed(run.stdout, "new") == change.new
-    expect printed(run.stdout, "new+seen") == change.new_and_seen
-    expect printed(run.stdout, "unneeded") == change.unneeded
-    expect row_names(run.stdout) == change.row_names()
-    expect last_line(run.stdout) == change.totals()
-  })
+  with_tool(() => check_compare(earlier, later, spare, none))
 }
 
 test "moving a whole section to the end of an edit changes nothing" (cut: Edit, spare: Spare)
@@ -620,5 +626,69 @@ test "a stretch is one frame or one plain range, within the limit" with scenario
 test "--during isn't for todo" with scenarios {
   with_tool(() => {
     expect is_bad_command(run_todo(three_cuts, "", "--during 0-39"), "only for list and compare")
+  })
+}
+
+test "list --during agrees with playing the stretch" (cut: Edit, spare: Spare, spots: (Spot, Spot))
+    with scenarios {
+  with_tool(() => check_list(cut, spare, model.window_between([cut], spots)))
+}
+
+test "compare --during agrees with playing both edits" (
+  earlier: Edit,
+  later: Edit,
+  spare: Spare,
+  spots: (Spot, Spot),
+) with scenarios {
+  window = model.window_between([earlier, later], spots)
+  with_tool(() => check_compare(earlier, later, spare, window))
+}
+
+test "moving a whole section changes nothing in any stretch" (
+  cut: Edit,
+  spare: Spare,
+  spots: (Spot, Spot),
+) with scenarios {
+  sections = cut.rest + [cut.first]
+  moved = Edit { start: cut.start, first: sections[0], rest: sections[1..] }
+  options = "-s {spare} {model.window_between([cut], spots).option()}"
+  with_tool(() => {
+    scenarios.write_file("earlier", cut.drawing())
+    expect run_command("compare earlier - {options}", input: moved.drawing())
+      == prints("No new work, and every frame is still needed.")
+  })
+}
+
+fn listed_during(cut: Edit, first: Int, last: Int) -> model.Frames {
+  run = run_command("list - --during {first}-{last}", input: cut.drawing())
+  expect run.exit_code == 0
+  printed(run.stdout, "seen")
+}
+
+test "two stretches that meet lose nothing" (cut: Edit, spots: (Spot, Spot), length: Spare)
+    with scenarios {
+  left = model.window_between([cut], spots)
+  last = left.last + 1 + length * length
+  with_tool(() => {
+    expect listed_during(cut, left.first, left.last).union(listed_during(cut, left.last + 1, last))
+      == listed_during(cut, left.first, last)
+  })
+}
+
+test "a stretch that takes in every edit changes no report" (
+  earlier: Edit,
+  later: Edit,
+  spare: Spare,
+) with scenarios {
+  with_tool(() => {
+    scenarios.write_file("earlier", earlier.drawing())
+    scenarios.write_file("later", later.drawing())
+    for command in ["list later -s {spare}", "compare earlier later -s {spare}"] {
+      whole = run_command(command)
+      expect whole.exit_code == 0
+      for window in [model.window_around([earlier, later]), model.all_time] {
+        expect run_command("{command} {window.option()}") == whole
+      }
+    }
   })
 }

@@ -163,20 +163,60 @@ pub fn Edit.drawing(self) -> Text {
 
 pub type Frames = Set<(Shot, Int)>
 
+// The frames of the timeline that a report covers, with both ends included.
+pub data Window { first: Int, last: Int }
+
+pub const all_time = Window { first: 0, last: 999_999_999 }
+
+fn Window.has(self, time: Int) -> Bool { @first <= time <= @last }
+
+pub fn Window.option(self) -> Text { "--during {@first}-{@last}" }
+
+type Pick = Int where 0 <= it <= 59
+type Nudge = Int where -6 <= it <= 6
+
+// A frame at or near an edge of a clip or a ruler, since that's where a window could go wrong.
+pub data Spot { edge: Pick, nudge: Nudge }
+
+fn Sheet.edges(self) -> List<Int> {
+  columns = List.filled_by(@times.size, column => column).filter(column => {
+    column == 0 or column == @times.size - 1 or @lines.any(line => line.has_edge(column))
+  })
+
+  columns.map(column => @times[column])
+}
+
+fn edges_of(edits: [Edit]) -> List<Int> {
+  edits.flat_map(cut => cut.sheets()).flat_map(sheet => sheet.edges())
+}
+
+pub fn window_between(edits: [Edit], spots: (Spot, Spot)) -> Window {
+  edges = edges_of(edits)
+  ends = [spots.0, spots.1].map(spot => max(edges[spot.edge % edges.size] + spot.nudge, 0)).sorted()
+  Window { first: ends[0], last: ends[1] }
+}
+
+// Returns the shortest window that takes in every ruler of the edits.
+pub fn window_around(edits: [Edit]) -> Window {
+  edges = edges_of(edits).sorted()
+  Window { first: edges[0], last: edges[edges.size - 1] - 1 }
+}
+
 // Each section is played by itself, since no track hides one that's under another ruler.
-pub fn Edit.seen(self) -> Frames {
+pub fn Edit.seen(self, window: Window = all_time) -> Frames {
   var seen = Frames()
-  for sheet in @sheets() { seen.add_all(sheet.seen()) }
+  for sheet in @sheets() { seen.add_all(sheet.seen(window)) }
   seen
 }
 
-fn Sheet.seen(self) -> Frames {
+fn Sheet.seen(self, window: Window) -> Frames {
   var seen = Frames(), covered = Set<Int>()
   for line in @lines {
     for column, cells in line.columns {
       if covered.has(column) { continue }
       for cell in cells {
         for time in @times[column]..@times[column + 1] {
+          if not window.has(time) { continue }
           seen.add((cell.piece.shot, cell.piece.frame_after(time - @times[cell.first_column])))
         }
       }
@@ -189,9 +229,9 @@ fn Sheet.seen(self) -> Frames {
   seen
 }
 
-pub fn Edit.needed(self, spare: Int) -> Frames {
+pub fn Edit.needed(self, spare: Int, window: Window = all_time) -> Frames {
   var needed = Frames()
-  for (shot, frame) in @seen() {
+  for (shot, frame) in @seen(window) {
     for near in frame - spare..=frame + spare {
       if near >= 0 { needed.add((shot, near)) }
     }
@@ -200,11 +240,20 @@ pub fn Edit.needed(self, spare: Int) -> Frames {
   needed
 }
 
-// Returns the shots that are drawn, whether they're seen or not.
-pub fn Edit.shots(self) -> List<Shot> {
-  lines = @sheets().flat_map(sheet => sheet.lines)
-  cells = lines.flat_map(line => line.columns).flat_map(column => column)
-  Shot.all.filter(shot => cells.any(cell => cell.piece.shot == shot))
+// Returns the shots that are drawn in the window, whether they're seen or not.
+pub fn Edit.shots(self, window: Window = all_time) -> List<Shot> {
+  var drawn = Set<Shot>()
+  for sheet in @sheets() {
+    for line in sheet.lines {
+      for column, cells in line.columns {
+        if any time in sheet.times[column]..sheet.times[column + 1] { window.has(time) } {
+          for cell in cells { drawn.add(cell.piece.shot) }
+        }
+      }
+    }
+  }
+
+  Shot.all.filter(shot => drawn.has(shot))
 }
 
 pub fn list_totals(seen: Frames, needed: Frames, spare: Int) -> Text {

@@ -33,6 +33,14 @@ printf 'frame 0           2073600\nV1    [a 0 200%%  ]\n' > fast
 expect_last_line '999,999,999 frames seen, 1,000,000,007 needed with 8 spare at each end.' list longest
 expect_last_line '0 frames of new work (0 seen), 997,926,399 no longer needed.' compare longest fast -s 0
 
+# Stretches: half of the wide edit, the longest there is, and a moment of the longest fast clip.
+printf 'frame 0           999999999\nV1    [a 0 200%%  ]\n' > longest_fast
+expect_last_line '500,020 frames seen, 1,300,036 needed with 8 spare at each end.' list wide --during 1000000-999999999
+expect_last_line 'No new work, and every frame is still needed.' compare wide moved --during 0-999999
+expect_last_line '999,999,999 frames seen, 1,000,000,007 needed with 8 spare at each end.' list longest --during 0-999999999
+expect_last_line '10 frames seen, 35 needed with 8 spare at each end.' list longest_fast --during 999999989-999999999
+expect_last_line '0 frames of new work (0 seen), 997,926,399 no longer needed.' compare longest fast -s 0 --during 0-999999999
+
 # Sheets of 100,000 lines: two for each shot of the wide edit, and then all for one shot, backward.
 awk 'BEGIN {
   for (i = 0; i < 50000; i++) print "done sh" i " 1001-1018,1031\nfilmed sh" i " 1001-1044"

@@ -16,6 +16,8 @@ pub fn ShotFrames.of(spans: Map<Text, List<Span>>) -> ShotFrames {
     every frame: Int { result.has(shot, frame) == lists(spans, shot, frame) }
   }
 
+  claim every shot: Text { result.by_shot.has(shot) == spans.has(shot) }
+
   var by_shot = Map<Text, FrameSet>()
   for shot, listed in spans { by_shot[shot] = FrameSet.of(listed) }
   ShotFrames { by_shot }

@@ -7,7 +7,11 @@ import ./tokens { Token }
 // Both ends are included.
 pub data Stretch { first: Frame, last: Frame } where first <= last
 
-pub fn Stretch.times(self) -> Span { Span { start: @first, end: @last + 1 } }
+pub fn Stretch.times(self) -> Span {
+  claim every time: Int { result.has(time) == (@first <= time <= @last) }
+
+  Span { start: @first, end: @last + 1 }
+}
 
 pub Stretch is Shown {
   fn text(self) -> Text { "{@first}-{@last}" }

@@ -43,6 +43,18 @@ pub spec fn Timeline.reaches_screen_during(self, times: Span, shot: Text, frame:
   }
 }
 
+spec fn Track.has_clip_during(self, times: Span, shot: Text) -> Bool {
+  any clip in @clips {
+    clip.shot == shot and max(clip.start, times.start) < min(clip.end, times.end)
+  }
+}
+
+pub spec fn Timeline.lies_within(self, times: Span) -> Bool {
+  every track in @tracks {
+    every clip in track.clips { times.start <= clip.start and clip.end <= times.end }
+  }
+}
+
 // A shot that's wholly hidden is in the result too, with no frames.
 pub fn Timeline.seen(self) -> ShotFrames {
   claim every shot: Text {
@@ -73,11 +85,42 @@ pub fn Timeline.seen_during(self, times: Span) -> ShotFrames {
       }
     }
 
+    invariant every shot: Text {
+      seen.has(shot) == any done in 0..level { @tracks[done].has_clip_during(times, shot) }
+    }
+
     track.add_seen(edit seen, hidden, times)
     hidden.add_all(track.opaque_times())
   }
 
   ShotFrames.of(seen)
+}
+
+pub proof fn stretches_that_meet_lose_nothing(
+  timeline: Timeline,
+  start: Int,
+  middle: Int,
+  end: Int,
+) {
+  require start <= middle <= end
+  claim every shot: Text, frame: Int {
+    timeline.reaches_screen_during(Span { start, end }, shot, frame)
+      == (timeline.reaches_screen_during(Span { start, end: middle }, shot, frame)
+        or timeline.reaches_screen_during(Span { start: middle, end }, shot, frame))
+  }
+}
+
+pub proof fn a_stretch_is_part_of_the_whole(timeline: Timeline, times: Span) {
+  claim every shot: Text, frame: Int {
+    if timeline.reaches_screen_during(times, shot, frame) { timeline.reaches_screen(shot, frame) }
+  }
+}
+
+pub proof fn a_whole_stretch_sees_everything(timeline: Timeline, times: Span) {
+  require timeline.lies_within(times)
+  claim every shot: Text, frame: Int {
+    timeline.reaches_screen_during(times, shot, frame) == timeline.reaches_screen(shot, frame)
+  }
 }
 
 // A clip loses frames only to higher tracks, so neither shot of a dissolve can hide the other.
@@ -116,6 +159,10 @@ fn Track.add_seen(self, edit seen: Map<Text, List<Span>>, hidden: FrameSet, time
           clip.shot == shot and shows_outside(clip, hidden, times, frame)
         })
     }
+  }
+
+  claim every shot: Text {
+    seen.has(shot) == ((old seen).has(shot) or @has_clip_during(times, shot))
   }
 
   for clip in @clips {

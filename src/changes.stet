@@ -88,9 +88,6 @@ proof fn needs_of_a_stretch(cut: Timeline, spare: Int, times: Span) {
       is_needed_during(cut, spare, times, shot, frame)
     }
   }
-
-  timeline.a_stretch_is_part_of_the_whole(cut, times)
-  if cut.lies_within(times) { timeline.a_whole_stretch_sees_everything(cut, times) }
 }
 
 // The part of the changes that belongs to a stretch. Comparing only the two stretches would take a

@@ -85,10 +85,6 @@ pub fn Timeline.seen_during(self, times: Span) -> ShotFrames {
       }
     }
 
-    invariant every shot: Text {
-      seen.has(shot) == any done in 0..level { @tracks[done].has_clip_during(times, shot) }
-    }
-
     track.add_seen(edit seen, hidden, times)
     hidden.add_all(track.opaque_times())
   }
@@ -107,12 +103,6 @@ pub proof fn stretches_that_meet_lose_nothing(
     timeline.reaches_screen_during(Span { start, end }, shot, frame)
       == (timeline.reaches_screen_during(Span { start, end: middle }, shot, frame)
         or timeline.reaches_screen_during(Span { start: middle, end }, shot, frame))
-  }
-}
-
-pub proof fn a_stretch_is_part_of_the_whole(timeline: Timeline, times: Span) {
-  claim every shot: Text, frame: Int {
-    if timeline.reaches_screen_during(times, shot, frame) { timeline.reaches_screen(shot, frame) }
   }
 }
 

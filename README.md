@@ -45,6 +45,26 @@ Build it with `stet release -o out/visframes`. Here is examples/cut1.txt:
 - `-` in place of a file reads standard input, for one file at most.
 - The exit code is 0 for a report, 1 for a mistake in a timeline or a sheet, 2 for a bad command line or an unreadable file, 3 if the report couldn't be written, and 4 if `todo` finds a seen frame that wasn't filmed. A closed pipe, as with `| head`, ends it quietly with 141.
 
+## Reporting on one stretch
+`--during A-B` limits `list` or `compare` to frames A to B of the timeline, as its rulers number them. Both are included, and one frame alone will do. The stretch may cross from one ruler to the next, or lie outside the edit.
+
+    $ out/visframes list examples/cut1.txt --during 30-69
+    shot   status  count  frames
+    sh010  seen       30  1039-1068
+    sh010  needed     46  1031-1076
+    sh015  seen        8  521-528
+    sh015  needed     24  513-536
+    sh020  seen        6  2001-2006
+    sh020  needed     22  1993-2014
+
+    44 frames seen, 92 needed with 8 spare at each end.
+
+- `list` gives the frames that reach the screen during the stretch, and spare frames go at the ends that it makes too. A shot with no clip there is left out, and one that's hidden throughout has no frames.
+- `compare` gives the new work that the later edit's stretch needs, and the unneeded frames that the earlier one's did. A frame that the other edit needs *anywhere* is neither, so a shot that only moves into or out of the stretch gets no row.
+- A mistake anywhere in a timeline is still reported. A stretch that runs backward, has a step or a comma, or goes above 999,999,999 is a bad command line, and so is `--during` with `todo`.
+
+A stretch costs nothing for its length, though a clip faster than 100% is still worked out frame by frame. `list` does that only for the part that's in the stretch. `compare` does it for the whole of both edits and again for the stretch, so it can take up to twice as long as without `--during`.
+
 ## Ordering work against a sheet
 `compare` only knows the previous edit. `todo` goes by a sheet of what's been filmed and what's done, such as examples/sheet.txt:
 
@@ -132,9 +152,15 @@ Proved, of reading a line:
 Proved, for any clips and tracks:
 - A source frame counts as seen just when a clip shows it at a moment when no higher track hides it, at any speed.
 - In `list` and `compare`, the needed frames are just those from 0 up that are within the spare distance of a seen frame.
-- In `compare`, new work is just what's needed now and wasn't before, and the unneeded frames are just the reverse. A frame on screen is never unneeded.
+- In `compare` of whole edits, new work is just what's needed now and wasn't before, and the unneeded frames are just the reverse. A frame on screen is never unneeded.
 - In `compare`, a shot that shows no source frame that it didn't show before has no new work, however it's moved.
 - A shot's count is the number of frames in its set, and a total is the sum of those over the shots.
+
+Proved, of `--during`:
+- A source frame counts as seen just when a clip shows it, unhidden, at a moment from A to B. A shot is handed to `list`'s report just when it has a clip there.
+- In `compare`, new work is just what the stretch needs now and the whole edit didn't before. The unneeded frames are just those that the stretch needed and the whole edit doesn't now. A move creates no new work, and a frame that's on screen anywhere is never unneeded.
+- The frames seen during either of two stretches that meet are just those seen during the two as one.
+- A stretch that takes in every clip has the same seen, new, new+seen and unneeded frames as no `--during`. That the printed report is the same is only tested.
 
 Proved, of `todo`:
 - A sheet's ranges are accepted just when every done frame was filmed. A shot's done frames are then just those in its `done` ranges.
@@ -148,10 +174,11 @@ Only tested:
 - Splitting a line, and so which column each bracket and slash is in. It's only proved that they come from left to right, without overlapping.
 - Telling rulers, ticks, tracks and comments apart, and handing each track on to be read and added. Checking the ticks, and refusing a comment or a lone word that could pass for something else.
 - That the limit on speeds is the one given above, since the proofs take it from the code.
+- Reading the stretch after `--during`, and refusing a bad one.
 - That each command passes on the right files and options. The printed report: its ranges, the order of its rows, and that each count is in the right place. The messages and exit codes.
 - That no drawing or sheet crashes the program. Indexes and overflow are checked as it runs.
 
 The tests compare the program with three others, which use none of its code:
-- src/model.tests draws random edits and plays them a frame at a time. They have several sections, rulers that aren't to scale, speeds with decimals and source frames near 0. The rows and totals of `list` and `compare` have to agree with it.
+- src/model.tests draws random edits and plays them a frame at a time. They have several sections, rulers that aren't to scale, speeds with decimals and source frames near 0. The rows and totals of `list` and `compare` have to agree with it, for whole edits and for stretches that begin and end near their clips' edges.
 - src/sheet_model.tests writes random sheets for those edits, and follows `todo`'s rules a frame at a time. The report, the lines from `--as-done` and the exit code have to agree with it.
 - src/reference.tests is a second reader of drawings. Given random edits with up to three slips, and a sample with each of 21 slips at every position, the program has to refuse the same line or read the same clips. A slip that leaves another exact drawing, such as a wrong digit in a label, can't be noticed.

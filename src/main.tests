@@ -189,6 +189,8 @@ test "the README's examples" with scenarios {
     scenarios.write_file("cut1", cut1)
     expect run_command("list cut1").stdout
       .ends_with("149 frames seen, 229 needed with 8 spare at each end.\n")
+    expect last_line(run_command("list cut1 --during 30-69").stdout)
+      == "44 frames seen, 92 needed with 8 spare at each end."
     expect run_command("compare cut1 -", input: cut2) == prints("""
       shot   status    count  frames
       sh010  new          12  1019-1030

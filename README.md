@@ -147,19 +147,20 @@ Proved, of reading a line:
 - A clip has the shot, source frame, speed and transparency that its label gives, and never shows a frame below 0. For what a speed's digits and a name's accents mean, the proof relies on Stet's libraries.
 - A straight cut, `][`, never drops or doubles a frame: just one clip on that track has the frame before it, and just one other has the frame after.
 - Both clips fill the whole of a dissolve's slashes, and both shots are seen throughout, wherever no higher track hides them.
-- Adding a track to an edit adds just the frames that show past the tracks above it under the same ruler, and takes none away.
+- A track is hidden by just the tracks above it under the same ruler, and it never hides one that's drawn earlier in the file.
 
 Proved, for any clips and tracks:
 - A source frame counts as seen just when a clip shows it at a moment when no higher track hides it, at any speed.
 - In `list` and `compare`, the needed frames are just those from 0 up that are within the spare distance of a seen frame.
 - In `compare` of whole edits, new work is just what's needed now and wasn't before, and the unneeded frames are just the reverse. A frame on screen is never unneeded.
-- In `compare`, a shot that shows no source frame that it didn't show before has no new work, however it's moved.
+- In `compare`, a shot that shows only source frames that it showed before has no new work, however it's moved.
 - A shot's count is the number of frames in its set, and a total is the sum of those over the shots.
 
 Proved, of `--during`:
-- A source frame counts as seen just when a clip shows it, unhidden, at a moment from A to B. A shot is handed to `list`'s report just when it has a clip there.
-- In `compare`, new work is just what the stretch needs now and the whole edit didn't before. The unneeded frames are just those that the stretch needed and the whole edit doesn't now. A move creates no new work, and a frame that's on screen anywhere is never unneeded.
-- The frames seen during either of two stretches that meet are just those seen during the two as one.
+- A source frame counts as seen just when a clip shows it, unhidden, at a moment from A to B.
+- In `compare`, new work is just what the later edit needs for the stretch, and the earlier one didn't need anywhere. The unneeded frames are just those that the earlier edit needed for the stretch, and the later one doesn't need anywhere.
+- A shot that shows only source frames that it showed before has no new work, even if it moves into the stretch. A frame that's on screen anywhere in the later edit is never unneeded.
+- Two stretches that meet lose nothing: together they see just the frames that one stretch over both would.
 - A stretch that takes in every clip has the same seen, new, new+seen and unneeded frames as no `--during`. That the printed report is the same is only tested.
 
 Proved, of `todo`:
@@ -175,6 +176,7 @@ Only tested:
 - Telling rulers, ticks, tracks and comments apart, and handing each track on to be read and added. Checking the ticks, and refusing a comment or a lone word that could pass for something else.
 - That the limit on speeds is the one given above, since the proofs take it from the code.
 - Reading the stretch after `--during`, and refusing a bad one.
+- Which shots with no seen frames get rows in `list`: that a hidden shot is shown, and that one with no clip in the stretch is left out.
 - That each command passes on the right files and options. The printed report: its ranges, the order of its rows, and that each count is in the right place. The messages and exit codes.
 - That no drawing or sheet crashes the program. Indexes and overflow are checked as it runs.
 

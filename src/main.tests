@@ -694,3 +694,21 @@ test "a stretch that takes in every edit changes no report" (
     }
   })
 }
+
+const two_reels = """
+  frame 0                   40                  80
+  V1    [a 1001            ][b 2001            ]
+
+  frame 80                  120                 160
+  V1    [c 3001            ][d 4001            ]
+
+  """
+
+test "a lost ruler is a mistake at the track name that then repeats" with scenarios {
+  with_tool(() => {
+    scenarios.write_file("old.txt", two_reels)
+    scenarios.write_file("new.txt", two_reels.replace("{two_reels.lines()[3]}\n", ""))
+    message = "there's already a track named 'V1' under this ruler, so a ruler may be missing"
+    expect run_command("compare old.txt new.txt") == refuses(1, "new.txt:4:1: {message}")
+  })
+}

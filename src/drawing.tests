@@ -58,7 +58,10 @@ test "every track of a tall stack is read, and hidden by all those above it" {
 
   // Each bar reaches one frame further than the one above, so only its last frame is seen.
   var text = "frame 0{" ".repeat(height + 9)}{height + 10}"
-  for level in 1..=height { text.add("\nV     {"[s{level} 0".pad_end(level + 9)}]") }
+  for level in 1..=height {
+    text.add("\n{"V{level}".pad_end(6)}{"[s{level} 0".pad_end(level + 9)}]")
+  }
+
   seen = read(text).seen()
   expect seen.names().size == height
   for level in 1..=height {
@@ -105,6 +108,67 @@ test "a bar or ticks in another style aren't taken for an empty track" {
 
 test "a track's name may reach under the ruler, or stand beside its first bar" {
   expect complaint(each("Background", "     V2", "          V2 [a 1 ]")) == "nothing"
+}
+
+// Spellings with the same `name` are one name.
+table Spelling | text: Str  | name: Str {
+  unnamed      | ""         | ""
+  upper        | "V1"       | "V1"
+  indented     | "  V1"     | "V1"
+  filled       | "V1===="   | "V1"
+  lower        | "v1"       | "v1"
+  longer       | "V10"      | "V10"
+  composed     | "\u{e9}"   | "\u{e9}"
+  decomposed   | "e\u{301}" | "\u{e9}"
+}
+
+type Row = ruler | comment | track(Spelling, has_bar: Bool)
+
+test "a drawing is refused just where a track's name repeats under one ruler" (rows: List<Row>) {
+  var text = "frame 0    5", names = Set<Text>(), repeats = List<(Int, Int)>()
+  for at, row in rows {
+    match row {
+      :ruler => {
+        text.add("\nframe {"{at * 5 + 5}".pad_end(5)}{at * 5 + 10}")
+        names = Set()
+      }
+      :comment => text.add("\n# V1")
+      :track(spelling, has_bar) => {
+        gap = " ".repeat(6 - unicode.display_width(spelling.text))
+        text.add("\n{spelling.text}{gap}{if has_bar { "[a 1]" } else { "" }}")
+        if names.has(spelling.name) {
+          repeats.push((at + 2, if spelling == :indented { 3 } else { 1 }))
+        }
+
+        if spelling != :unnamed { names.add(spelling.name) }
+      }
+    }
+  }
+
+  _ = read(text) catch e {
+    expect repeats.first() == (e.line, e.column) and e.message.ends_with("a ruler may be missing")
+    return
+  }
+
+  expect repeats == []
+}
+
+// The sections may be drawn to different scales, so the bars needn't fit the ruler above.
+test "an edit that has lost a ruler is refused if a name above it comes again below" (cut: Edit) {
+  lines = cut.drawing().lines()
+  for at, line in lines {
+    if at == 0 or not line.starts_with("frame") { continue }
+    text = (lines[..at] + lines[at + 1..]).join("\n")
+    expect_same_reading(text)
+    if names_before_ruler(lines[..at].reversed()).has_any(names_before_ruler(lines[at + 1..])) {
+      expect (text, reading_of(text) is :refused(_)) == (text, true)
+    }
+  }
+}
+
+fn names_before_ruler(lines: [Str]) -> Set<Text> {
+  end = lines.find_where(line => line.starts_with("frame")) else lines.size
+  Set.of(lines[..end].map(line => "{line[..6].trim()}").filter(name => name != ""))
 }
 
 test "a drawing begins with a ruler" {

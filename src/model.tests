@@ -46,7 +46,14 @@ pub data Bar { gap: Few, first: Piece, rest: Short<Piece>, fade_out: Few }
 data Stretch { extra: Few, ends_at_edge: Bool, frames_per_column: Scale, length: Length? }
 
 // A ruler and the tracks under it. The ruler's stretches are used in turn, over and over.
-pub data Section { gap: Few, stretches: [Stretch; 3], has_ticks: Bool, tracks: Short<Short<Bar>> }
+pub data Section {
+  gap: Few,
+  stretches: [Stretch; 3],
+  has_ticks: Bool,
+  tracks: Short<Short<Bar>>,
+  names: [Few; 3],
+}
+
 pub data Edit { start: Few, first: Section, rest: Short<Section> }
 type Short<T> = List<T> where it.size <= 3
 
@@ -136,6 +143,11 @@ fn Section.sheet(self, start: Int) -> Sheet {
   Sheet { numbers: "{numbers}{times[numbers.size]}", ticks: "{ticks}|", lines, times }
 }
 
+// Returns "" for a track with no name, which is also what a name that's taken gives way to.
+fn Section.track_name(self, level: Int) -> Text {
+  if @names[..level].has(@names[level]) { "" } else { ["V1", "V2", "v1", ""][@names[level]] }
+}
+
 fn Edit.sections(self) -> List<Section> { [@first] + @rest }
 
 fn Edit.sheets(self) -> List<Sheet> {
@@ -155,7 +167,10 @@ pub fn Edit.drawing(self) -> Text {
   for at, sheet in @sheets() {
     lines.push("frame {sheet.numbers}")
     if sections[at].has_ticks { lines.push("      {sheet.ticks}") }
-    for line in sheet.lines { lines.push("track {line.text}") }
+    for level, line in sheet.lines {
+      track = sections[at].track_name(level).pad_end(6) + line.text
+      if not track.is_blank() { lines.push(track) }  // A track needs a name or a bar.
+    }
   }
 
   lines.join("\n")

@@ -24,7 +24,7 @@ const blanks = "\u{2800}\u{303f}\u{fffc}\u{13441}\u{13442}\u{16fe4}\u{1d159}"
 
 // The clips come in the order that they're written in.
 pub fn read(text: Str) -> Reading {
-  var clips = List<Drawn>(), ruler = Ruler {}, level = 0
+  var clips = List<Drawn>(), ruler = Ruler {}, level = 0, names = List<Text>()
   for index, line in text.lines() {
     if line.is_blank() or line.trim().starts_with("#") { continue }
     plain = line.replace("=", " ").replace("\\", "/")
@@ -38,6 +38,7 @@ pub fn read(text: Str) -> Reading {
         insist(ruler.frames.all((_, above) => next.frames.all((_, below) => above <= below)))
         ruler = next
         level = 0
+        names = []
       } else if line.chars.all(c => " |.-".contains("{c}")) {
         insist(not ruler.numbered.is_empty())
         for column, c in line.bytes { insist(c != '|' or ruler.numbered.has(column)) }
@@ -47,6 +48,9 @@ pub fn read(text: Str) -> Reading {
           insist(not plain.has('|') and not plain.starts_with(" ".repeat(ruler.numbered[0])))
         }
 
+        name = unicode.nfc(plain.cut('[').0.trim())
+        insist(name == "" or not names.has(name))
+        names.push(name)
         clips.append(read_track(plain, ruler, level))
         level += 1
       }

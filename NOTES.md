@@ -32,6 +32,7 @@
 - Shots are matched by name, and capitals matter. Two ways of typing the same accent are one name. A name can't hold a space, a bracket, a slash or `=`.
 - Shots are printed in the order of their names' bytes. `list` shows a wholly hidden shot with no frames, and `compare` leaves out a shot that hasn't changed.
 - A speed may have a sign or a point, as in `+50%` and `.5%`.
+- A repeated track name is reported before any mistake in that track's bars, since they may have been drawn for the missing ruler.
 - A track's name may be left out. A row of `=` is skipped.
 - A line of one word is a track with no bars. It's refused if the word begins under the ruler or holds a `|`, since that's likelier to be a bar or ticks in another style.
 - A dissolve between two opaque clips hides the tracks below. One to or from a transparent clip doesn't.

@@ -113,7 +113,7 @@ Use UTF-8, a fixed-width font and no tabs. Blank lines, and lines that begin wit
 
 **The ruler** is the word `frame` and two or more rising numbers. The column of a number's first digit begins at that frame. A line of ticks, made of `|`, `.` and `-`, may follow, with each `|` under a first digit.
 
-**A track** is a line with a one-word name and some bars. It hides the tracks that are drawn below it, whatever their names.
+**A track** is a line with a one-word name and some bars. It hides the tracks that are drawn below it, whatever their names. Two tracks under one ruler can't have the same name, since that usually means that a ruler is missing. Names are matched as shots' are, and a track with no bars counts. Tracks with no name never clash.
 
 **A bar** takes in the columns of both its brackets. So `[` goes under the frame where it starts, and `]` one column *before* the frame where it stops. Spaces and `=` fill it out. Its label is the shot, the source frame that it starts on, and optionally a speed and `transparent`.
 

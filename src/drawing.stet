@@ -1,16 +1,18 @@
 // Reads a timeline from the text that it's drawn in.
+import unicode
 import ./bars
 import ./notation
 import ./ruler { Ruler, is_ticks }
 import ./sections { is_joined, joining_keeps_sections_apart }
 import ./timeline { Timeline, Track, shows }
-import ./tokens { BadText, Mistake }
+import ./tokens { BadText, Mistake, Token }
 
 type Reader {
   ruler: Ruler? = none,
   tracks: List<Track> = [],
   level: Size = 0,  // How many tracks have been drawn under the latest ruler.
   section: ProofOnly<List<Track>> = proof_only([]),  // Those tracks, as they were drawn.
+  names: Set<Text> = Set(),  // The names that they were given.
 }
   claim @section.size == @level and @level <= @tracks.size
   claim if @ruler is some(ruler) { is_joined(@tracks, @section, ruler) } else { @tracks.size == 0 }
@@ -46,6 +48,7 @@ fn Reader.read_line(edit self, line: Str) {
     fail first.mistake("expected a bar such as [sh010 1001], or ticks made of '|', '.' and '-'")
   }
 
+  if first.kind is :word { @add_name(first) }
   track = bars.read_track(words, ruler)
   proof notation.clips_are_on_the_ruler(words, ruler, track.clips)
   @add_track(track)
@@ -68,6 +71,19 @@ fn Reader.start_section(edit self, take ruler: Ruler) {
   @ruler = ruler
   @level = 0
   @section = proof_only([])
+  @names = Set()
+}
+
+// If a ruler's line is lost, a repeated name may be the only sign that a new section has begun.
+fn Reader.add_name(edit self, word: Token) {
+  name = unicode.nfc(word.text)  // As with a shot, both ways of typing an accent are one name.
+  if @names.has(name) {
+    fail word.mistake(
+      "there's already a track named '{name}' under this ruler, so a ruler may be missing"
+    )
+  }
+
+  @names.add(name)
 }
 
 // Sections never share a frame, so their tracks can be joined by position, whatever their names.

@@ -392,3 +392,7 @@ test "a line that gives no clips has nothing to mislead the eye, or else it's re
     }
   }
 }
+
+test "a repeated name is reported before a bar that doesn't fit the ruler above" {
+  expect complaint("V1\n V1   [a 1                          ]").starts_with("3:2: there's already")
+}

@@ -712,3 +712,38 @@ test "a lost ruler is a mistake at the track name that then repeats" with scenar
     expect run_command("compare old.txt new.txt") == refuses(1, "new.txt:4:1: {message}")
   })
 }
+
+test "tracks don't clash if they have no names, or differ in capitals or in their ruler"
+    with scenarios {
+  cut = """
+    frame 0                   40                  80
+          [rain 1 transparent]
+                              [fog 11 transparent]
+    v1    [e 501             ]
+    V1    [a 1001            ][b 2001            ]
+    frame 80                  120                 160
+    V1    [c 3001            ][d 4001            ]
+
+    """
+  with_tool(() => {
+    expect run_command("list - --spare 0", input: cut) == prints("""
+      shot  status  count  frames
+      a     seen        0  none
+      a     needed      0  none
+      b     seen       40  2001-2040
+      b     needed     40  2001-2040
+      c     seen       40  3001-3040
+      c     needed     40  3001-3040
+      d     seen       40  4001-4040
+      d     needed     40  4001-4040
+      e     seen       40  501-540
+      e     needed     40  501-540
+      fog   seen       40  11-50
+      fog   needed     40  11-50
+      rain  seen       40  1-40
+      rain  needed     40  1-40
+
+      240 frames seen, 240 needed with 0 spare at each end.
+      """)
+  })
+}

@@ -747,3 +747,16 @@ test "tracks don't clash if they have no names, or differ in capitals or in thei
       """)
   })
 }
+
+const two_shots = """
+  frame 0                   40                  80
+  V1    [a 1001            ][b 2001            ]
+
+  """
+
+test "--as-done first ends a last line that has no line break" with scenarios {
+  sheet = each("done a 1001-1020\n# end", "done a 1001-1020")
+  with_tool(() => {
+    expect run_todo(two_shots, sheet, "--as-done") == prints("\ndone a 1021-1048\ndone b 1993-2048")
+  })
+}

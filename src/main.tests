@@ -2,7 +2,7 @@
 import unicode
 import server/scenarios { CommandResult, run_command, start_command }
 import ./model { Edit, Spot, Window, last_line, printed, row_names }
-import ./sheet_model { Plan }
+import ./sheet_model { Ending, Plan }
 
 const first_cut = """
   frame 0         10        20        30        40
@@ -471,8 +471,9 @@ test "with --as-done's lines added, neither the edit nor a part of it has new wo
   plan: Plan,
   a: Spare,
   b: Spare,
+  ending: Ending,
 ) with scenarios {
-  sheet = plan.draft(cut.seen()).without_bad_lines().text()
+  sheet = plan.draft(cut.seen()).without_bad_lines().text_ending(ending)
   options = "--spare {max(a, b)} --least {min(a, b)} --as-done"
   with_tool(() => {
     first = run_todo(cut.drawing(), sheet, options)
@@ -758,5 +759,21 @@ test "--as-done first ends a last line that has no line break" with scenarios {
   sheet = each("done a 1001-1020\n# end", "done a 1001-1020")
   with_tool(() => {
     expect run_todo(two_shots, sheet, "--as-done") == prints("\ndone a 1021-1048\ndone b 1993-2048")
+  })
+}
+
+test "however a sheet ends, --as-done's lines begin on a line of their own, with no gap"
+    with scenarios {
+  sheet = each("", "\u{feff}", "done b 1", "filmed b 1993-2048") + each(Ending.all).text
+  lines = "done a 993-1048\ndone b 1993-2048\n"
+  with_tool(() => {
+    first = run_todo(two_shots, sheet, "--as-done")
+    expect first.exit_code == 0
+    expect first.stdout == if sheet == "" or sheet.ends_with("\n") { lines } else { "\n{lines}" }
+    expect run_command("todo cut.txt - --as-done", input: sheet).stdout == first.stdout
+
+    // With no new work, not even a line break is printed.
+    second = run_todo(two_shots, (sheet + first.stdout).trim_suffix("\n"), "--as-done")
+    expect second.exit_code == 0 and second.stdout == ""
   })
 }

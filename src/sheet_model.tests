@@ -60,6 +60,26 @@ fn Draft.lines(self) -> List<Text> {
 
 pub fn Draft.text(self) -> Text { @lines().map(line => "{line}\n").join("") }
 
+// What may stand in place of a sheet's last LF. A sheet with no lines then has nothing else.
+pub table Ending | text: Str {
+  lf             | "\n"
+  nothing        | ""
+  cr_lf          | "\r\n"
+  spaces         | "  "
+  blank_line     | "\n \t"
+  lone_cr        | "\n\r"
+  order_mark     | "\n\u{feff}"
+  comment        | "\n# end"
+  comment_cr     | "\n# end\r"
+  comment_break  | "\n# end\u{2028}"
+  comment_lf     | "\n# end\n"
+}
+
+pub fn Draft.text_ending(self, ending: Ending) -> Text {
+  if @lines().is_empty() { return ending.text.trim_prefix("\n") }
+  @lines().join("\n") + ending.text
+}
+
 fn Draft.is_filmed(self, shot: Shot, frame: Int) -> Bool {
   run = @filmed[Int(shot)] else return frame >= 0
   run.first <= frame <= run.last

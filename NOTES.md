@@ -12,7 +12,7 @@
 6. Moving a shot without changing which of its source frames are seen never creates new work.
 7. A drawing that doesn't give exact frames is refused, and never guessed at.
 8. In `todo`, every frame on screen is exactly one of done, new and unfilmed, and none is unneeded. No done or unfilmed frame is ever ordered.
-9. Once the lines from `--as-done` are added to the sheet, it's still valid. With the same options, there's then no new work for that edit, or for any that shows only source frames that it showed.
+9. Once the output of `--as-done` is added, byte for byte, to the end of the sheet that it read, the sheet is still valid. With the same options, there's then no new work for that edit, or for any that shows only source frames that it showed.
 10. Two stretches that meet lose nothing: the frames that `list` sees during either are just those that it sees during the two taken as one.
 11. A stretch that takes in the whole of every edit given prints the same report as no `--during`.
 

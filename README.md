@@ -100,7 +100,7 @@ Each line has three words, separated by spaces, and the lines may come in any or
 - **new** frames are filmed, not done, and within N of a short frame. So a short frame gets its full spare again, and the shot's other ends are left alone.
 - **unneeded** frames are done, but not within N of a seen, filmed frame. That includes shots that are hidden or out of the edit.
 
-`--as-done` prints only the new work, as lines to add to the sheet once it's finished. The line about unfilmed frames then goes to standard error. The program never writes the sheet.
+`--as-done` prints only the new work, as lines to add to the sheet once it's finished. The line about unfilmed frames then goes to standard error. The program never writes the sheet, but the lines can be added with `>>`. If the sheet isn't empty and doesn't end in LF, one LF is printed before the first of them. With no new work, nothing is printed.
 
     $ out/visframes todo examples/cut2.txt examples/sheet.txt --as-done 2> /dev/null
     done sh010 1019-1030

@@ -78,7 +78,7 @@ fn run(options: Options) -> Outcome {
       warning = report.unfilmed_warning(order)
       exit_code: u8 = if warning is none { 0 } else { 4 }
       if options.as_done {
-        return Outcome { output: report.done_lines(order), warning, exit_code }
+        return Outcome { output: report.done_lines(order, sheet), warning, exit_code }
       }
 
       Outcome { output: report.work_order(order), exit_code }

@@ -383,7 +383,7 @@ test "--as-done prints nothing if there's no new work, and leaves the sheet alon
   with_tool(() => {
     expect run_todo(three_shots, sheet, "--as-done") == CommandResult {}
     expect run_todo(three_shots, "done a 0-5000", "--as-done")
-      == prints("done b 2001-2068\ndone c 2993-3028")
+      == prints("\ndone b 2001-2068\ndone c 2993-3028")
     expect scenarios.read_file("sheet.txt") == "done a 0-5000"
   })
 }

@@ -3,6 +3,7 @@ import unicode
 import ./changes { Changes }
 import ./frames { FrameSet, Span }
 import ./orders { Order }
+import ./sheets { Sheet }
 import ./shots { ShotFrames }
 
 pub fn listing(seen: ShotFrames, spare: Size) -> Text {
@@ -24,15 +25,15 @@ pub fn work_order(order: Order) -> Text {
   if unfilmed_warning(order) is some(warning) { "{work}{warning}\n" } else { work }
 }
 
-// Writes the new work as a sheet will list it once it's finished.
-pub fn done_lines(order: Order) -> Text {
+// Writes what to add to the end of the sheet once the new work is finished.
+pub fn done_lines(order: Order, sheet: Sheet) -> Text {
   var lines = ""
   for shot in order.changes.new_work.names() {
     set = order.changes.new_work.by_shot[shot]
     if not set.runs.is_empty() { lines.add("done {shot} {frame_list(set)}\n") }
   }
 
-  lines
+  if sheet.ends_mid_line and not lines.is_empty() { "\n{lines}" } else { lines }
 }
 
 pub fn unfilmed_warning(order: Order) -> Text? {

@@ -6,7 +6,11 @@ import ./ranges { Range }
 import ./shots { ShotFrames, lists }
 import ./tokens { BadText, Token }
 
-pub type Sheet { pub readonly filmed: Map<Text, Range>, pub readonly done: ShotFrames }
+pub type Sheet {
+  pub readonly filmed: Map<Text, Range>,
+  pub readonly done: ShotFrames,
+  pub readonly ends_mid_line: Bool = false,  // Text that's added to it would join its last line.
+}
   claim every shot: Text, frame: Int {
     if @done.has(shot, frame) { is_filmed(@filmed, shot, frame) }
   }
@@ -31,7 +35,8 @@ type Reader { filmed: Map<Text, Range> = Map(), done: List<Done> = [] }
 pub fn read(text: Str) -> Sheet {
   var reader = Reader {}
   tokens.each_line(text, (number, line) => reader.read_line(number, tokens.split_words(line)))
-  Sheet.of(reader.filmed, reader.done)
+  ends_mid_line = not text.is_empty() and not text.ends_with("\n")
+  Sheet { ..Sheet.of(reader.filmed, reader.done), ends_mid_line }
 }
 
 fn Reader.read_line(edit self, line: Int, words: [Token]) {

@@ -33,6 +33,11 @@ echo 'V2    [oops' | cat first - > broken
 expect_exit 1 "$PROGRAM" list broken
 expect_text err 'broken:3:7:'
 
+printf 'done sh010 1001\n# end' > sheet
+"$PROGRAM" todo first sheet --as-done >> sheet
+expect_exit 0 "$PROGRAM" todo first sheet
+expect_text out 'No new work'
+
 expect_exit 2 "$PROGRAM" list missing
 expect_text err 'no such file or folder'
 

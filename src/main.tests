@@ -777,3 +777,38 @@ test "however a sheet ends, --as-done's lines begin on a line of their own, with
     expect second.exit_code == 0 and second.stdout == ""
   })
 }
+
+fn unchecked(shot: Str) -> Text {
+  "visframes: {shot} has no 'filmed' line, so its new work wasn't checked\n"
+}
+
+test "a misspelled filmed line leaves a warning that the shot wasn't checked" with scenarios {
+  sheet = example_sheet.utf8_lossy().replace("filmed sh020", "filmed sh20")
+  expected = prints("""
+    shot   status    count  frames
+    sh010  new          12  1019-1030
+    sh010  new+seen     12  1019-1030
+    sh010  unneeded     18  1059-1076
+    sh015  unneeded     44  493-536
+    sh020  new          13  2021-2033
+    sh020  new+seen      5  2021-2025
+
+    25 frames of new work (17 seen), 62 no longer needed.
+    """)
+  with_tool(() => {
+    expect run_todo(cut2.utf8_lossy(), sheet)
+      == CommandResult { ..expected, stderr: unchecked("sh020") }
+  })
+}
+
+test "so does a shot that's misspelled in the edit, before the line on unfilmed frames"
+    with scenarios {
+  cut = cut2.utf8_lossy().replace("sh010", "SH010")
+  with_tool(() => {
+    expect run_todo(cut, example_sheet.utf8_lossy(), "--as-done") == CommandResult {
+      exit_code: 4,
+      stdout: "done SH010 993-1058\ndone sh020 2021-2024\n",
+      stderr: "{unchecked("SH010")}1 frame seen but never filmed.\n",
+    }
+  })
+}

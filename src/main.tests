@@ -237,9 +237,10 @@ test "todo orders what isn't done, from files or from standard input" with scena
     34 frames of new work (22 seen), 13 no longer needed.
     """)
   with_tool(() => {
-    expect run_todo(three_shots, sheet) == expected
-    expect run_command("todo - sheet.txt", input: three_shots) == expected
-    expect run_command("todo cut.txt -", input: sheet) == expected
+    warned = CommandResult { ..expected, stderr: unchecked("b") }
+    expect run_todo(three_shots, sheet) == warned
+    expect run_command("todo - sheet.txt", input: three_shots) == warned
+    expect run_command("todo cut.txt -", input: sheet) == warned
   })
 }
 
@@ -256,9 +257,10 @@ test "--least tops up the ends that have too few spare frames" with scenarios {
     12 frames of new work (0 seen), 0 no longer needed.
     """)
   with_tool(() => {
+    warned = CommandResult { ..expected, stderr: unchecked("b") }
     expect run_todo(cut, "filmed a 1001-1100\ndone a 1001-1056\ndone b 2001-2058\n", "--least 4")
-      == expected
-    expect run_command("--least 4 todo cut.txt sheet.txt") == expected
+      == warned
+    expect run_command("--least 4 todo cut.txt sheet.txt") == warned
   })
 }
 
@@ -373,7 +375,7 @@ test "--as-done prints lines for the sheet, and unfilmed frames on standard erro
     expect run_command("todo cut.txt - --as-done --spare 4", input: sheet) == CommandResult {
       exit_code: 4,
       stdout: "done rain 97-154\ndone sh010 1035-1067\ndone sh020 1997-2035\n",
-      stderr: "1 frame seen but never filmed.\n",
+      stderr: "{unchecked("rain")}{unchecked("sh020")}1 frame seen but never filmed.\n",
     }
   })
 }
@@ -432,10 +434,12 @@ test "todo agrees with going through the sheet frame by frame" (
 ) with scenarios {
   sheet = plan.draft(cut.seen()).without_bad_lines()
   expected = sheet.work_for(cut.seen(), max(a, b), min(a, b))
+  warnings = sheet.shot_warnings(expected.change.new)
   options = "--spare {max(a, b)} --least {min(a, b)}"
   with_tool(() => {
     run = run_todo(cut.drawing(), sheet.text(), options)
-    expect run.exit_code == (if expected.unfilmed.is_empty() { 0 } else { 4 }) and run.stderr == ""
+    expect run.exit_code == (if expected.unfilmed.is_empty() { 0 } else { 4 })
+    expect run.stderr == warnings
     expect run.stdout.ends_with("{expected.totals()}\n{expected.warning()}")
     rows = run.stdout.trim_suffix(expected.warning())
     expect printed(rows, "new") == expected.change.new
@@ -445,7 +449,7 @@ test "todo agrees with going through the sheet frame by frame" (
     expect row_names(rows) == expected.row_names()
 
     lines = run_todo(cut.drawing(), sheet.text(), "{options} --as-done")
-    expect lines.exit_code == run.exit_code and lines.stderr == expected.warning()
+    expect lines.exit_code == run.exit_code and lines.stderr == warnings + expected.warning()
     expect sheet_model.listed_as_done(lines.stdout) == expected.change.new
     expect lines.stdout.lines().map(line => "{line.words().list()[1]} new")
       == expected.row_names().filter(name => name.ends_with("new"))
@@ -473,12 +477,14 @@ test "with --as-done's lines added, neither the edit nor a part of it has new wo
   b: Spare,
   ending: Ending,
 ) with scenarios {
-  sheet = plan.draft(cut.seen()).without_bad_lines().text_ending(ending)
+  draft = plan.draft(cut.seen()).without_bad_lines()
+  sheet = draft.text_ending(ending)
+  stderr = draft.work_for(cut.seen(), max(a, b), min(a, b)).warning()  // No shot is warned of now.
   options = "--spare {max(a, b)} --least {min(a, b)} --as-done"
   with_tool(() => {
     first = run_todo(cut.drawing(), sheet, options)
     expect run_todo(cut.drawing(), sheet + first.stdout, options)
-      == CommandResult { ..first, stdout: "" }
+      == CommandResult { ..first, stdout: "", stderr }
     trimmed = run_todo(Edit { ..cut, rest: [] }.drawing(), sheet + first.stdout, options)
     expect trimmed.stdout == "" and trimmed.exit_code is 0 | 4
   })

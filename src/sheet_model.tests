@@ -144,6 +144,15 @@ pub fn Todo.row_names(self) -> List<Text> {
   })
 }
 
+// Returns the warnings about shots. `ordered` is the new work.
+pub fn Draft.shot_warnings(self, ordered: Frames) -> Text {
+  if @filmed.all(run => run is none) { return "" }
+  Shot.all
+    .filter(shot => @filmed[Int(shot)] is none and ordered.any(frame => frame.0 == shot))
+    .map(shot => "visframes: {shot.name} has no 'filmed' line, so its new work wasn't checked\n")
+    .join("")
+}
+
 // Returns the line about unfilmed frames, or "" if there are none.
 pub fn Todo.warning(self) -> Text {
   if @unfilmed.is_empty() { "" } else { "{model.how_many(@unfilmed)} seen but never filmed.\n" }

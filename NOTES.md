@@ -15,6 +15,7 @@
 9. Once the output of `--as-done` is added, byte for byte, to the end of the sheet that it read, the sheet is still valid. With the same options, there's then no new work for that edit, or for any that shows only source frames that it showed.
 10. Two stretches that meet lose nothing: the frames that `list` sees during either are just those that it sees during the two taken as one.
 11. A stretch that takes in the whole of every edit given prints the same report as no `--during`.
+12. A warning never changes standard output or the exit code.
 
 ## Other rules
 ### Decided by the owner

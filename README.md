@@ -108,6 +108,15 @@ Each line has three words, separated by spaces, and the lines may come in any or
 
 A sheet of 100,000 lines takes under a second, and a plain range costs no more for being long. A stepped range, such as `1040-1046x2`, is worked out frame by frame, each time that it's listed. That takes about 50 bytes of memory for each frame, or about 150 if the frames between are new work.
 
+## Warnings
+Some slips leave a file valid, so they get a warning on standard error. A warning never changes standard output or the exit code, and is only printed when that code is 0 or 4.
+
+If the sheet has any `filmed` line, `todo` warns of each shot that has new work and no such line, since its name may be misspelled in either file:
+
+    visframes: sh020 has no 'filmed' line, so its new work wasn't checked
+
+The shots come in the report's order, and before `--as-done`'s line about unfilmed frames.
+
 ## Drawing a timeline
 Use UTF-8, a fixed-width font and no tabs. Blank lines, and lines that begin with `#`, are skipped.
 

@@ -48,9 +48,10 @@ fn read_timeline(file: cli.FileOrDash) -> Timeline { read_file(file, drawing.rea
 
 type BadFile { message: Text }
 
-data Outcome { output: Text, warning: Text? = none, exit_code: u8 = 0 }
+// `footnote` is a line of the report that goes to standard error, after any warnings.
+data Outcome { output: Text, footnote: Text? = none, exit_code: u8 = 0 }
 
-fn run(options: Options) -> Outcome {
+fn run(options: Options, edit warnings: List<Text>) -> Outcome {
   match options.command {
     :list(file) => {
       cut = read_timeline(file)
@@ -75,10 +76,14 @@ fn run(options: Options) -> Outcome {
       cut = read_timeline(timeline_file)  // Its mistakes come first.
       sheet = read_file(sheet_file, sheets.read)
       order = Order.of(cut, sheet, options.spare, options.least else 0)
-      warning = report.unfilmed_warning(order)
-      exit_code: u8 = if warning is none { 0 } else { 4 }
+      for shot in order.unchecked {
+        warnings.push("{shot} has no 'filmed' line, so its new work wasn't checked")
+      }
+
+      footnote = report.unfilmed_warning(order)
+      exit_code: u8 = if footnote is none { 0 } else { 4 }
       if options.as_done {
-        return Outcome { output: report.done_lines(order, sheet), warning, exit_code }
+        return Outcome { output: report.done_lines(order, sheet), footnote, exit_code }
       }
 
       Outcome { output: report.work_order(order), exit_code }
@@ -98,7 +103,8 @@ fn main() -> u8 {
     return cli.report(cli.invalid("visframes", "only one file can come from standard input"))
   }
 
-  outcome = run(options) catch e {
+  var warnings = List<Text>()  // They're held back until the report has been written.
+  outcome = run(options, edit warnings) catch e {
     return match e {
       BadFile(bad) => io.report(1, "visframes: {system.unquoted_line(bad.message)}")
       io.Error(reason) => io.report(2, "visframes: {reason}")
@@ -109,6 +115,7 @@ fn main() -> u8 {
     return io.report(3, "visframes: the output is incomplete: {e}")
   }
 
-  if outcome.warning is some(warning) { io.print_error(warning) }
+  for warning in warnings { Log.line("visframes: {system.unquoted_line(warning)}") }
+  if outcome.footnote is some(footnote) { io.print_error(footnote) }
   outcome.exit_code
 }

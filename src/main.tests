@@ -818,3 +818,15 @@ test "so does a shot that's misspelled in the edit, before the line on unfilmed 
     }
   })
 }
+
+test "shots are warned of in the report's order, and named as it names them" with scenarios {
+  cut = """
+    frame 0    5    10   15   20   25
+    V1    [e\u{301} 1][b 1][a 1][B 1][c 1]
+    V0    [d 1]
+    """
+  with_tool(() => {
+    run = run_todo(cut, "filmed c 0-99\ndone a 1-5", each("", "--as-done"))
+    expect run.exit_code == 0 and run.stderr == ["B", "b", "\u{e9}"].map(unchecked).join("")
+  })
+}

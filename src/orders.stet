@@ -4,7 +4,11 @@ import ./sheets { Sheet, is_filmed }
 import ./shots { ShotFrames }
 import ./timeline { Timeline }
 
-pub data Order { changes: Changes, unfilmed: ShotFrames }
+pub data Order {
+  changes: Changes,
+  unfilmed: ShotFrames,
+  unchecked: List<Text>,  // The shots to warn of, since they have new work and no `filmed` line.
+}
 
 spec fn is_usable(timeline: Timeline, sheet: Sheet, shot: Text, frame: Int) -> Bool {
   timeline.reaches_screen(shot, frame) and is_filmed(sheet.filmed, shot, frame)
@@ -81,6 +85,7 @@ pub fn Order.of(timeline: Timeline, sheet: Sheet, spare: Size, least: Size) -> O
   missing = needed.without(sheet.done)
   short = usable.within(missing.with_spare(least))
   new_work = missing.within(short.with_spare(spare))
+  unchecked = sheet.unchecked_shots(new_work)
   Order {
     changes: Changes {
       new_work,
@@ -88,6 +93,7 @@ pub fn Order.of(timeline: Timeline, sheet: Sheet, spare: Size, least: Size) -> O
       unneeded: sheet.done.without(needed),
     },
     unfilmed: seen.without(usable),
+    unchecked,
   }
 }
 

@@ -113,6 +113,13 @@ pub fn Sheet.filmed_part(self, shots: ShotFrames) -> ShotFrames {
   ShotFrames { by_shot }
 }
 
+// Returns the shots with work but no `filmed` line, by name. In a sheet that has such lines for
+// other shots, that may be a misspelling.
+pub fn Sheet.unchecked_shots(self, work: ShotFrames) -> List<Text> {
+  if @filmed.is_empty() { return [] }
+  work.names().filter(shot => not @filmed.has(shot) and not work.by_shot[shot].runs.is_empty())
+}
+
 // With no `filmed` line, it's every frame that a sheet can name. Work on a later one could never be
 // recorded as done.
 fn filmed_span(filmed: Map<Text, Range>, shot: Text) -> Span {

@@ -830,3 +830,19 @@ test "shots are warned of in the report's order, and named as it names them" wit
     expect run.exit_code == 0 and run.stderr == ["B", "b", "\u{e9}"].map(unchecked).join("")
   })
 }
+
+const one_shot = "frame 0                   40\nV1    [a 1001            ]\n"
+
+test "thousands separators in a done line are a mistake" with scenarios {
+  message = "frames are written without separators, but ',001' looks like part of a larger number"
+  with_tool(() => {
+    expect run_todo(one_shot, "# finished\ndone a 1,001-1,040\n")
+      == refuses(1, "sheet.txt:2:10: {message}")
+  })
+}
+
+test "other padding is valid, and so is a list that only might have separators" with scenarios {
+  with_tool(() => {
+    expect run_todo(one_shot, "done a 0981-0990,0991-1048,1,100", "--as-done") == CommandResult {}
+  })
+}

@@ -14,7 +14,7 @@ fn complaint(text: Str) -> Text {
 }
 
 expect frames_in("1-3,9,20-26x3") == [1, 2, 3, 9, 20, 23, 26]
-expect frames_in("7,5-5,5-5x9,007,1-2x1") == [7, 5, 5, 7, 1, 2]
+expect frames_in("7,5-5,5-5x9,0007,1-2x1") == [7, 5, 5, 7, 1, 2]
 expect frames_in("0-999999999x999999999") == [0, 999_999_999]
 
 test "a plain range is one span, however long it is" {
@@ -57,5 +57,54 @@ test "a range is accepted just when its steps land on its end" (
     expect frames_in(text) == model.expand(text)
   } else {
     expect frames_in(text) fails Mistake { .. }
+  }
+}
+
+type Number = Int where 0 <= it <= 120
+type Width = Int where 1 <= it <= 4
+
+// A frame or a range, whose numbers are all padded with zeros to `width`.
+data Item { first: Number, steps: Small?, step: Width?, width: Width }
+
+fn Item.text(self) -> Text {
+  start = @first.zero_pad(@width)
+  steps = @steps else return start
+  range = "{start}-{(@first + steps * (@step else 1)).zero_pad(@width)}"
+  if @step is some(step) { "{range}x{step.zero_pad(@width)}" } else { range }
+}
+
+test "padding is refused just where it makes three digits after a comma" (
+  first: Item,
+  rest: List<Item>,
+) {
+  items = ([first] + rest).map(item => item.text())
+  text = items.join(",")
+  if rest.find_where(item => item.width == 3 and item.first < 100) is some(at) {
+    column = items[..at + 1].join(",").size + 1
+    expect complaint(text).starts_with("{column}: frames are written without separators")
+  } else {
+    expect frames_in(text) == model.expand(text)
+  }
+}
+
+type Group = Int where 0 <= it <= 999
+
+// Only a number such as 1,100, in which no group begins with 0, can pass for a list.
+test "a frame with separators is refused if any later group is below 100" (
+  millions: Small,
+  thousands: Group,
+  units: Group,
+) {
+  frame = millions * 1_000_000 + thousands * 1000 + units
+  if (frame >= 1000 and units < 100) or (millions > 0 and thousands < 100) {
+    written = frame.with_commas()
+    for text in [
+      written,
+      "{written}-{(frame + 40).with_commas()}",
+      "1-5,{written}",
+      "0-{written}",
+    ] {
+      expect (text, complaint(text).contains("without separators")) == (text, true)
+    }
   }
 }

@@ -49,6 +49,7 @@
 ### Sheets and `todo`
 - The rules above for names, comments, line ends and invisible characters hold in a sheet too. Only spaces separate its words, so `=` is refused, even as a row by itself.
 - `done` accepts `5-5`, `1-3x2` and `1-9x1`, though a report writes those another way. It refuses `none`, and a step on a single frame, as in `5x2`. `filmed` refuses any step, even `x1`.
+- A `done` list is read from left to right, so `993-1,040` is refused for running backward from 993 to 1, and not for its separator.
 - The mistake that's reported is the first line that can't be read or is a second `filmed`. If there's none, it's the first `done` range with an unfilmed frame. The sheet isn't opened if the timeline has a mistake.
 - `--least` and `--as-done` may come before the command, as `--spare` may. Even `--least 0` is refused with another command.
 

@@ -79,6 +79,7 @@ A stretch costs nothing for its length, though a clip faster than 100% is still 
 Each line has three words, separated by spaces, and the lines may come in any order. Comments, blank lines, shot names and the limit on frames are as in a timeline. An empty sheet is valid.
 - `filmed` gives one plain range or one frame, once at most for each shot. Without it, every frame from 0 to 999,999,999 counts as filmed.
 - `done` gives finished frames as a report writes them. They may overlap, and a shot's lines add up. A done frame that wasn't filmed is a mistake.
+- Frames are written without separators. So in a `done` line, a number of exactly three digits that begins with 0 is a mistake straight after a comma, as in `1,001-1,040`. Other padding is valid, as in `0981-0990,0991`.
 
 `todo` takes the edit and then the sheet:
 

@@ -17,11 +17,25 @@ pub spec fn Range.has(self, frame: Int) -> Bool {
 pub fn read_list(word: Token) -> List<Range> {
   var ranges = List<Range>(), at = 0
   for item in word.text.split(',') {
-    ranges.push(read_range(part(word, at, item)))
+    listed = part(word, at, item)
+    if at > 0 { refuse_thousands(listed) }
+    ranges.push(read_range(listed))
     at += item.size + 1
   }
 
   ranges
+}
+
+const digit = ascii_set("0123456789")
+
+// The item follows a comma. Taken as a list, 1,040 would be frames 1 and 40.
+fn refuse_thousands(item: Token) {
+  if item.text.starts_with("0") and item.text.bytes.skip(0, digit) == 3 {
+    found = ",{item.text[..3]}"
+    fail item.mistake(
+      "frames are written without separators, but '{found}' looks like part of a larger number"
+    )
+  }
 }
 
 pub fn read_plain(word: Token) -> Range {

@@ -108,3 +108,8 @@ test "a frame with separators is refused if any later group is below 100" (
     }
   }
 }
+
+test "a list's first mistake is reported, even if a separator comes after it" {
+  expect complaint("993-1,040") == "0: this range runs backward, from 993 to 1"
+  expect complaint(each("1,040-1", "1,040x2", "1,040-")).starts_with("2: frames are written")
+}

@@ -846,3 +846,36 @@ test "other padding is valid, and so is a list that only might have separators" 
     expect run_todo(one_shot, "done a 0981-0990,0991-1048,1,100", "--as-done") == CommandResult {}
   })
 }
+
+fn no_clips(file: Str) -> Text { "visframes: {file} has no clips\n" }
+
+fn no_lines(file: Str) -> Text { "visframes: {file} has no 'filmed' or 'done' lines\n" }
+
+test "an edit that's cut off after its ruler gets a warning" with scenarios {
+  expected = prints("""
+    shot  status    count  frames
+    a     unneeded     56  993-1048
+    b     unneeded     56  1993-2048
+
+    0 frames of new work (0 seen), 112 no longer needed.
+    """)
+  with_tool(() => {
+    scenarios.write_file("old.txt", two_shots)
+    scenarios.write_file("new.txt", "{two_shots.lines()[0]}\n")
+    expect run_command("compare old.txt new.txt")
+      == CommandResult { ..expected, stderr: no_clips("new.txt") }
+  })
+}
+
+test "an empty sheet gets a warning" with scenarios {
+  expected = prints("""
+    shot  status    count  frames
+    a     new          56  993-1048
+    a     new+seen     40  1001-1040
+
+    56 frames of new work (40 seen), 0 no longer needed.
+    """)
+  with_tool(() => {
+    expect run_todo(one_shot, "") == CommandResult { ..expected, stderr: no_lines("sheet.txt") }
+  })
+}

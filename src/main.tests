@@ -130,7 +130,7 @@ type Spare = Int where 0 <= it <= 9
 
 fn check_list(cut: Edit, spare: Spare, during: Window?) {
   run = run_command("list - -s {spare} {during?.option() else ""}", input: cut.drawing())
-  expect run.exit_code == 0 and run.stderr == ""
+  expect run.exit_code == 0 and run.stderr == cut.file_warning("-")
   window = during else model.all_time
   seen = cut.seen(window)
   needed = cut.needed(spare, window)
@@ -149,7 +149,8 @@ fn check_compare(earlier: Edit, later: Edit, spare: Spare, during: Window?) {
   scenarios.write_file("earlier", earlier.drawing())
   options = "-s {spare} {during?.option() else ""}"
   run = run_command("compare earlier - {options}", input: later.drawing())
-  expect run.exit_code == 0 and run.stderr == ""
+  expect run.exit_code == 0
+  expect run.stderr == earlier.file_warning("earlier") + later.file_warning("-")
   window = during else model.all_time
   had = earlier.needed(spare)
   change = model.Change {
@@ -170,6 +171,12 @@ test "compare agrees with playing both edits" (earlier: Edit, later: Edit, spare
   with_tool(() => check_compare(earlier, later, spare, none))
 }
 
+// What `compare earlier -` gives for an edit and another with the same clips.
+fn nothing_changed(cut: Edit) -> CommandResult {
+  stderr = cut.file_warning("earlier") + cut.file_warning("-")
+  CommandResult { ..prints("No new work, and every frame is still needed."), stderr }
+}
+
 test "moving a whole section to the end of an edit changes nothing" (cut: Edit, spare: Spare)
     with scenarios {
   sections = cut.rest + [cut.first]
@@ -177,7 +184,7 @@ test "moving a whole section to the end of an edit changes nothing" (cut: Edit, 
   with_tool(() => {
     scenarios.write_file("earlier", cut.drawing())
     expect run_command("compare earlier - -s {spare}", input: moved.drawing())
-      == prints("No new work, and every frame is still needed.")
+      == nothing_changed(cut)
   })
 }
 
@@ -422,7 +429,8 @@ test "--as-done's lines can be read back, for odd names and at the limits of fra
     options = "--as-done {each("-s 0", "-s 8 --least 8", "-s 999999999 --least 999999999")}"
     first = run_todo(cut, "", options)
     expect first.stdout.starts_with("done ")
-    expect run_todo(cut, first.stdout, options) == CommandResult { ..first, stdout: "" }
+    stderr = first.stderr.trim_prefix(no_lines("sheet.txt"))
+    expect run_todo(cut, first.stdout, options) == CommandResult { ..first, stdout: "", stderr }
   })
 }
 
@@ -434,7 +442,9 @@ test "todo agrees with going through the sheet frame by frame" (
 ) with scenarios {
   sheet = plan.draft(cut.seen()).without_bad_lines()
   expected = sheet.work_for(cut.seen(), max(a, b), min(a, b))
-  warnings = sheet.shot_warnings(expected.change.new)
+  warnings = cut.file_warning("cut.txt")
+    + sheet.file_warning("sheet.txt")
+    + sheet.shot_warnings(expected.change.new)
   options = "--spare {max(a, b)} --least {min(a, b)}"
   with_tool(() => {
     run = run_todo(cut.drawing(), sheet.text(), options)
@@ -479,7 +489,11 @@ test "with --as-done's lines added, neither the edit nor a part of it has new wo
 ) with scenarios {
   draft = plan.draft(cut.seen()).without_bad_lines()
   sheet = draft.text_ending(ending)
-  stderr = draft.work_for(cut.seen(), max(a, b), min(a, b)).warning()  // No shot is warned of now.
+  work = draft.work_for(cut.seen(), max(a, b), min(a, b))
+
+  // With the lines added, no shot is warned of, and the sheet is only empty if there were none.
+  still_empty = if work.change.new.is_empty() { draft.file_warning("sheet.txt") } else { "" }
+  stderr = cut.file_warning("cut.txt") + still_empty + work.warning()
   options = "--spare {max(a, b)} --least {min(a, b)} --as-done"
   with_tool(() => {
     first = run_todo(cut.drawing(), sheet, options)
@@ -664,7 +678,7 @@ test "moving a whole section changes nothing in any stretch" (
   with_tool(() => {
     scenarios.write_file("earlier", cut.drawing())
     expect run_command("compare earlier - {options}", input: moved.drawing())
-      == prints("No new work, and every frame is still needed.")
+      == nothing_changed(cut)
   })
 }
 
@@ -877,5 +891,45 @@ test "an empty sheet gets a warning" with scenarios {
     """)
   with_tool(() => {
     expect run_todo(one_shot, "") == CommandResult { ..expected, stderr: no_lines("sheet.txt") }
+  })
+}
+
+test "a file is warned of just when the whole of it has no clips, or no lines" with scenarios {
+  bare = each("frame 0 5", "frame 0    5\n      |....|\nV1\n# V2  [a 1]\nframe 5 9\nV1 ==")
+  with_tool(() => {
+    scenarios.write_file("x", bare)
+    expect run_command("list x --during 3").stderr == no_clips("x")
+    expect run_command("compare x -", input: bare).stderr == no_clips("x") + no_clips("-")
+    expect run_command("compare x x").stderr == no_clips("x") + no_clips("x")
+    expect run_command("todo x - --as-done", input: "\u{feff}# done a 1\n\n")
+      == CommandResult { stderr: no_clips("x") + no_lines("-") }
+    for sheet in ["filmed a 1", "done a 1"] {
+      expect run_command("todo x -", input: sheet).stderr == no_clips("x")
+    }
+
+    one_clip = "{bare}\nframe 9    14\nV2\nV1    [a 1]"
+    expect run_command("list - --during 0-4", input: one_clip).stderr == ""
+  })
+}
+
+test "a warning names a file as a mistake does" with scenarios {
+  name = each("my cut.txt", "\u{e9}\u{202e}", "a\nb", "a\u{1b}[31m")
+  with_tool(() => {
+    scenarios.write_file(name, "oops")
+    mistake = run_command("list '{name}'").stderr
+    scenarios.write_file(name, "frame 0 5")
+    expect run_command("list '{name}'").stderr == "{mistake.cut_text(":1:1:").0} has no clips\n"
+  })
+}
+
+test "a run that fails prints no warning" with scenarios {
+  with_tool(() => {
+    scenarios.write_file("bare", "frame 0 5")
+    command = each("compare", "todo")
+    expect run_command("{command} bare -", input: [255]) == refuses(1, "-: this isn't UTF-8 text")
+    expect run_command("{command} bare x") == refuses(2, "\"x\": no such file or folder")
+    process = start_command("list bare")
+    process.close_output()
+    expect process.wait_for_exit(1m) == 141 and process.stderr() == ""
   })
 }

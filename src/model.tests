@@ -271,6 +271,11 @@ pub fn Edit.shots(self, window: Window = all_time) -> List<Shot> {
   Shot.all.filter(shot => drawn.has(shot))
 }
 
+// Returns what every command has to say of the edit when it's in that file, which is usually "".
+pub fn Edit.file_warning(self, file: Str) -> Text {
+  if @shots().is_empty() { "visframes: {file} has no clips\n" } else { "" }
+}
+
 pub fn list_totals(seen: Frames, needed: Frames, spare: Int) -> Text {
   "{how_many(seen)} seen, {needed.size.with_commas()} needed with {spare} spare at each end."
 }

@@ -144,6 +144,10 @@ pub fn Todo.row_names(self) -> List<Text> {
   })
 }
 
+pub fn Draft.file_warning(self, file: Str) -> Text {
+  if @lines().is_empty() { "visframes: {file} has no 'filmed' or 'done' lines\n" } else { "" }
+}
+
 // Returns the warnings about shots. `ordered` is the new work.
 pub fn Draft.shot_warnings(self, ordered: Frames) -> Text {
   if @filmed.all(run => run is none) { return "" }

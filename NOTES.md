@@ -41,6 +41,7 @@
 - `list` and `compare` don't know a shot's length, so their spare frames may run past the last frame that was filmed.
 - A clip that plays back past frame 0 is refused, even if that part is hidden.
 - A file with no ruler is refused, and so is an edge beyond either end of the ruler. A ruler with no tracks is an empty edit.
+- An edit with no clips that's given twice to `compare` is warned of twice.
 - A bar can't run on from one ruler to the next. It has to be drawn as two clips.
 - Columns go by width on screen, so a Chinese character takes two. Invisible characters, including blank symbols such as U+2800, are refused outside comments and blank lines. So is an emoji's skin tone, since screens disagree about its width.
 - Lines end with LF or CR LF. A comment that goes on after another line break, such as a lone CR or U+2028, is refused, since what follows looks like a line of its own.

@@ -76,7 +76,7 @@ A stretch costs nothing for its length, though a clip faster than 100% is still 
     done sh015 493-536
     done sh020 2001-2020
 
-Each line has three words, separated by spaces, and the lines may come in any order. Comments, blank lines, shot names and the limit on frames are as in a timeline. An empty sheet is valid.
+Each line has three words, separated by spaces, and the lines may come in any order. Comments, blank lines, shot names and the limit on frames are as in a timeline. An empty sheet is valid, but gets a warning.
 - `filmed` gives one plain range or one frame, once at most for each shot. Without it, every frame from 0 to 999,999,999 counts as filmed.
 - `done` gives finished frames as a report writes them. They may overlap, and a shot's lines add up. A done frame that wasn't filmed is a mistake.
 - Frames are written without separators. So in a `done` line, a number of exactly three digits that begins with 0 is a mistake straight after a comma, as in `1,001-1,040`. Other padding is valid, as in `0981-0990,0991`.
@@ -112,11 +112,16 @@ A sheet of 100,000 lines takes under a second, and a plain range costs no more f
 ## Warnings
 Some slips leave a file valid, so they get a warning on standard error. A warning never changes standard output or the exit code, and is only printed when that code is 0 or 4.
 
+Every command warns of a file with nothing in it, which may have been cut short or come from a pipe that failed. That goes by the whole file, whatever `--during` says:
+
+    visframes: new.txt has no clips
+    visframes: sheet.txt has no 'filmed' or 'done' lines
+
 If the sheet has any `filmed` line, `todo` warns of each shot that has new work and no such line, since its name may be misspelled in either file:
 
     visframes: sh020 has no 'filmed' line, so its new work wasn't checked
 
-The shots come in the report's order, and before `--as-done`'s line about unfilmed frames.
+Warnings about files come first, in the command line's order. Then come those about shots, in the report's order, and last `--as-done`'s line about unfilmed frames.
 
 ## Drawing a timeline
 Use UTF-8, a fixed-width font and no tabs. Blank lines, and lines that begin with `#`, are skipped.

@@ -7,7 +7,7 @@ import ./clips { Frame }
 import ./drawing
 import ./orders { Order }
 import ./report
-import ./sheets
+import ./sheets { Sheet }
 import ./stretches { Stretch }
 import ./timeline { Timeline }
 import ./tokens { BadText }
@@ -44,7 +44,21 @@ fn read_file<T: Owned>(file: cli.FileOrDash, parse: fn(Str) -> T fails BadText) 
   }
 }
 
-fn read_timeline(file: cli.FileOrDash) -> Timeline { read_file(file, drawing.read) }
+// A file with nothing in it is valid, but may have been cut short, or come from a pipe that failed.
+fn read_timeline(file: cli.FileOrDash, edit warnings: List<Text>) -> Timeline {
+  cut = read_file(file, drawing.read)
+  if cut.is_empty() { warnings.push("{file.text()} has no clips") }
+  cut
+}
+
+fn read_sheet(file: cli.FileOrDash, edit warnings: List<Text>) -> Sheet {
+  sheet = read_file(file, sheets.read)
+  if sheet.is_empty() {
+    warnings.push("{file.text()} has no 'filmed' or 'done' lines")
+  }
+
+  sheet
+}
 
 type BadFile { message: Text }
 
@@ -54,7 +68,7 @@ data Outcome { output: Text, footnote: Text? = none, exit_code: u8 = 0 }
 fn run(options: Options, edit warnings: List<Text>) -> Outcome {
   match options.command {
     :list(file) => {
-      cut = read_timeline(file)
+      cut = read_timeline(file, edit warnings)
       seen = match options.during {
         some(stretch) => cut.seen_during(stretch.times())
         none => cut.seen()
@@ -63,8 +77,8 @@ fn run(options: Options, edit warnings: List<Text>) -> Outcome {
       Outcome { output: report.listing(seen, options.spare) }
     }
     :compare(earlier_file, later_file) => {
-      earlier = read_timeline(earlier_file)
-      later = read_timeline(later_file)
+      earlier = read_timeline(earlier_file, edit warnings)
+      later = read_timeline(later_file, edit warnings)
       found = match options.during {
         some(stretch) => changes.compare_during(earlier, later, options.spare, stretch.times())
         none => changes.compare(earlier, later, options.spare)
@@ -73,8 +87,8 @@ fn run(options: Options, edit warnings: List<Text>) -> Outcome {
       Outcome { output: report.comparison(found) }
     }
     :todo(timeline_file, sheet_file) => {
-      cut = read_timeline(timeline_file)  // Its mistakes come first.
-      sheet = read_file(sheet_file, sheets.read)
+      cut = read_timeline(timeline_file, edit warnings)  // Its mistakes come first.
+      sheet = read_sheet(sheet_file, edit warnings)
       order = Order.of(cut, sheet, options.spare, options.least else 0)
       for shot in order.unchecked {
         warnings.push("{shot} has no 'filmed' line, so its new work wasn't checked")

@@ -103,6 +103,8 @@ fn Done.check_filmed(self, filmed: Span) {
   }
 }
 
+pub fn Sheet.is_empty(self) -> Bool { @filmed.is_empty() and @done.by_shot.is_empty() }
+
 pub fn Sheet.filmed_part(self, shots: ShotFrames) -> ShotFrames {
   claim every shot: Text, frame: Int {
     result.has(shot, frame) == (shots.has(shot, frame) and is_filmed(@filmed, shot, frame))

@@ -9,6 +9,8 @@ pub data Track { clips: List<Clip> }
 // The top track comes first.
 pub data Timeline { tracks: List<Track> }
 
+pub fn Timeline.is_empty(self) -> Bool { @tracks.all(track => track.clips.is_empty()) }
+
 // A track hides those below it where it has a clip, and nothing there can be seen through.
 pub spec fn Track.hides(self, time: Int) -> Bool {
   (any clip in @clips { clip.start <= time < clip.end })

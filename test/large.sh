@@ -50,6 +50,11 @@ awk 'BEGIN { for (i = 99999; i >= 0; i--) print "done a " i * 10000 "-" i * 1000
 expect_last_line '1,000,036 frames of new work (450,020 seen), 0 no longer needed.' todo wide many
 expect_last_line '99,999,999 frames of new work (99,999,999 seen), 0 no longer needed.' todo longest one -s 0
 
+# Every shot but the logo is warned of, and no warning is dropped.
+echo 'filmed logo 0-999' > logo
+expect_last_line '2,600,036 frames of new work (1,000,020 seen), 0 no longer needed.' todo wide logo 2> err
+[ "$(grep -c "has no 'filmed' line" err)" = 50000 ] || { echo 'some warnings are missing'; exit 1; }
+
 "$PROGRAM" todo longest one --least 8 --as-done > finished
 cat finished >> one
 expect_last_line 'No new work, and every frame is still needed.' todo longest one --least 8

@@ -44,6 +44,21 @@ expect_text err 'no such file or folder'
 if [ -c /dev/full ]; then
   expect_exit 3 sh -c '"$PROGRAM" list first > /dev/full'
   expect_text err 'the output is incomplete'
+
+  # No warning is printed if the report couldn't be.
+  expect_exit 3 sh -c '"$PROGRAM" todo first /dev/null > /dev/full'
+  if grep 'has no' err; then exit 1; fi
+fi
+
+# A warning that can't be written changes neither the report nor the exit code.
+expect_exit 0 "$PROGRAM" todo first /dev/null
+expect_text err "visframes: /dev/null has no 'filmed' or 'done' lines"
+mv out report
+expect_exit 0 sh -c '"$PROGRAM" todo first /dev/null 2>&-'
+cmp out report
+if [ -c /dev/full ]; then
+  expect_exit 0 sh -c '"$PROGRAM" todo first /dev/null 2> /dev/full'
+  cmp out report
 fi
 
 expect_exit 0 "$PROGRAM" --help

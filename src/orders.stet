@@ -79,6 +79,21 @@ pub fn Order.of(timeline: Timeline, sheet: Sheet, spare: Size, least: Size) -> O
     }
   }
 
+  claim every shot: Text {
+    result.unchecked.has(shot)
+      == (sheet.filmed.size > 0
+        and not sheet.filmed.has(shot)
+        and any frame: Int { result.changes.new_work.has(shot, frame) })
+  }
+
+  // Once a sheet says what was filmed, no frame outside that is ordered without a warning.
+  claim every shot: Text, frame: Int {
+    if sheet.filmed.size > 0 and result.changes.new_work.has(shot, frame) {
+      result.unchecked.has(shot)
+        or (sheet.filmed.get(shot) is some(range) and range.first <= frame <= range.last)
+    }
+  }
+
   seen = timeline.seen()
   usable = sheet.filmed_part(seen)
   needed = sheet.filmed_part(usable.with_spare(spare))

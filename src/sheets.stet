@@ -118,7 +118,20 @@ pub fn Sheet.filmed_part(self, shots: ShotFrames) -> ShotFrames {
 // Returns the shots with work but no `filmed` line, by name. In a sheet that has such lines for
 // other shots, that may be a misspelling.
 pub fn Sheet.unchecked_shots(self, work: ShotFrames) -> List<Text> {
+  claim every shot: Text {
+    result.has(shot)
+      == (@filmed.size > 0 and not @filmed.has(shot) and any frame: Int { work.has(shot, frame) })
+  }
+
   if @filmed.is_empty() { return [] }
+
+  // A set that has a run has that run's first frame.
+  prove every shot: Text {
+    if work.by_shot.get(shot) is some(set) and set.runs.size > 0 {
+      work.has(shot, set.runs[0].start)
+    }
+  }
+
   work.names().filter(shot => not @filmed.has(shot) and not work.by_shot[shot].runs.is_empty())
 }
 

@@ -1,7 +1,7 @@
 # Notes
 
 ## Open questions about the spec
-- **In `compare --during`, is a shot that moves into the stretch new work, and one that moves out of it unneeded?** The ticket says to take the same stretch of both edits. Comparing only those would order finished frames again, and drop frames that are still on screen elsewhere, against rules 5 and 6. So the stretch says which frames to report on, and the whole of the other edit says whether they're new or unneeded. A shot that only moves across the stretch's edge gets no row. If reviewers want to see such moves, they'd need a status of their own.
+None.
 
 ## Rules that must always hold
 1. A frame is listed as seen if it reaches the screen, and never otherwise. With `--during`, it has to reach it during the stretch.
@@ -28,6 +28,7 @@
 - Shots may be named in Hebrew or Arabic. Columns are counted in the order of typing, however an editor shows them.
 - A speed may have an exponent, and `5e1%` is exactly 50%.
 - A shot with no `filmed` line counts as filmed from 0 to 999,999,999, the highest frame that a sheet can name. In `todo`, spare frames stop there, and a seen frame beyond it is `unfilmed`.
+- In `compare --during`, a shot that only moves across the stretch's edge gets no row. The stretch says which frames to report on, and the whole of the other edit says whether they're new or unneeded.
 
 ### Timelines
 - Shots are matched by name, and capitals matter. Two ways of typing the same accent are one name. A name can't hold a space, a bracket, a slash or `=`.

@@ -123,6 +123,11 @@ If the sheet has any `filmed` line, `todo` warns of each shot that has new work 
 
 Warnings about files come first, in the command line's order. Then come those about shots, in the report's order, and last `--as-done`'s line about unfilmed frames.
 
+No rule can catch every such slip. These can still give a wrong order, with no mistake and no warning:
+- A lost ruler where no track's name repeats. If the tracks under it fit the ruler above, they're read as lower tracks of that section, and may be hidden.
+- A number such as `1,100` in a `done` line, which is read as frames 1 and 100.
+- A file that's cut short after some of its tracks or lines. What's missing is taken as out of the edit, or as never written in the sheet.
+
 ## Drawing a timeline
 Use UTF-8, a fixed-width font and no tabs. Blank lines, and lines that begin with `#`, are skipped.
 
@@ -158,7 +163,7 @@ The proofs start from a line that's been split into brackets, slashes and words,
 Proved, of reading a line:
 - A ruler is accepted just when it has two or more rising frames, and doesn't start before the one above ends. It then has the numbers that were drawn.
 - An edge is accepted just when it's at a number, or between two whose columns each hold the same whole number of frames. It's given that number, or the frame exactly in proportion.
-- A track is accepted just when its bars are whole, their edges are exact and their labels are valid. It then has one clip for each label, which begins, ends and fades where it's drawn.
+- Unless its name repeats, a track is accepted just when its bars are whole, their edges are exact and their labels are valid. It then has one clip for each label, which begins, ends and fades where it's drawn.
 - A clip has the shot, source frame, speed and transparency that its label gives, and never shows a frame below 0. For what a speed's digits and a name's accents mean, the proof relies on Stet's libraries.
 - A straight cut, `][`, never drops or doubles a frame: just one clip on that track has the frame before it, and just one other has the frame after.
 - Both clips fill the whole of a dissolve's slashes, and both shots are seen throughout, wherever no higher track hides them.
@@ -184,18 +189,21 @@ Proved, of `todo`:
 - Every frame on screen is exactly one of done, new and unfilmed, and none is unneeded. No frame is ordered that's done, unfilmed or beyond a sheet's limit.
 - Once a shot's new frames are done too, it has no new work with the same options, in that edit or any that shows only source frames that it showed. That `--as-done` prints those frames, and that they're read back, is only tested.
 - Moving a shot without changing which of its frames are seen leaves its new work as it was.
+- If a sheet has any `filmed` line, the shots that are picked for a warning are just those with new work and no such line. So every frame that's then ordered is in its shot's `filmed` range, or else that shot is picked. Printing the warnings is only tested.
 
 Only tested:
-- Reading a sheet's lines into shots and ranges, refusing a second `filmed`, and which line a mistake names.
+- Reading a sheet's lines into shots and ranges, refusing a second `filmed` or a thousands separator, and which line a mistake names.
 - Splitting a line, and so which column each bracket and slash is in. It's only proved that they come from left to right, without overlapping.
-- Telling rulers, ticks, tracks and comments apart, and handing each track on to be read and added. Checking the ticks, and refusing a comment or a lone word that could pass for something else.
+- Telling rulers, ticks, tracks and comments apart, and handing each track on to be read and added. Checking the ticks, and refusing a repeated track name, or a comment or a lone word that could pass for something else.
 - That the limit on speeds is the one given above, since the proofs take it from the code.
 - Reading the stretch after `--during`, and refusing a bad one.
 - Which shots with no seen frames get rows in `list`: that a hidden shot is shown, and that one with no clip in the stretch is left out.
 - That each command passes on the right files and options. The printed report: its ranges, the order of its rows, and that each count is in the right place. The messages and exit codes.
+- Which files get a warning, the order of the warnings, and that they change neither standard output nor the exit code.
+- The LF that `--as-done` prints first, and that its output can be added to a sheet however that ends.
 - That no drawing or sheet crashes the program. Indexes and overflow are checked as it runs.
 
 The tests compare the program with three others, which use none of its code:
-- src/model.tests draws random edits and plays them a frame at a time. They have several sections, rulers that aren't to scale, speeds with decimals and source frames near 0. The rows and totals of `list` and `compare` have to agree with it, for whole edits and for stretches that begin and end near their clips' edges.
-- src/sheet_model.tests writes random sheets for those edits, and follows `todo`'s rules a frame at a time. The report, the lines from `--as-done` and the exit code have to agree with it.
+- src/model.tests draws random edits and plays them a frame at a time. They have several sections, rulers that aren't to scale, speeds with decimals and source frames near 0. The rows, totals and warnings of `list` and `compare` have to agree with it, for whole edits and for stretches that begin and end near their clips' edges.
+- src/sheet_model.tests writes random sheets for those edits, and follows `todo`'s rules a frame at a time. The report, the lines from `--as-done`, the warnings and the exit code have to agree with it.
 - src/reference.tests is a second reader of drawings. Given random edits with up to three slips, and a sample with each of 21 slips at every position, the program has to refuse the same line or read the same clips. A slip that leaves another exact drawing, such as a wrong digit in a label, can't be noticed.

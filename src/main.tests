@@ -933,3 +933,136 @@ test "a run that fails prints no warning" with scenarios {
     expect process.wait_for_exit(1m) == 141 and process.stderr() == ""
   })
 }
+
+test "a dissolve hides the track below, and the fades on either side of it don't" with scenarios {
+  cut = """
+    frame 0                             30
+    V2      [///a 1 ///b 101   //]
+    V1    [plate 1001                  ]
+
+    """
+  with_tool(() => {
+    scenarios.write_file("cut.txt", cut)
+    expect run_command("list cut.txt --spare 0") == prints("""
+      shot   status  count  frames
+      a      seen       11  1-11
+      a      needed     11  1-11
+      b      seen       14  101-114
+      b      needed     14  101-114
+      plate  seen       15  1001-1006,1022-1030
+      plate  needed     15  1001-1006,1022-1030
+
+      40 frames seen, 40 needed with 0 spare at each end.
+      """)
+  })
+}
+
+test "a ruler needn't be to scale, and an edit may carry on under another" with scenarios {
+  cut = """
+    frame 0           500         501            750
+    V1    [sh010 1001][flash 12  ][sh010 1502   ]
+
+    frame 750               774
+    V1    [sh030 3001 200% ]
+
+    """
+  with_tool(() => {
+    scenarios.write_file("cut.txt", cut)
+    expect run_command("list cut.txt") == prints("""
+      shot   status  count  frames
+      flash  seen        1  12
+      flash  needed     17  4-20
+      sh010  seen      749  1001-1500,1502-1750
+      sh010  needed    766  993-1758
+      sh030  seen       24  3001-3047x2
+      sh030  needed     63  2993-3055
+
+      774 frames seen, 846 needed with 8 spare at each end.
+      """)
+  })
+}
+
+test "an edge that isn't on an exact frame is a mistake" with scenarios {
+  message = "this edge isn't on an exact frame, as the 20 columns from 0 to 25"
+    + " don't each hold a whole number of frames"
+  with_tool(() => {
+    scenarios.write_file("cut.txt", "frame 0                   25\nV1    [a 1     ][b 1     ]\n")
+    expect run_command("list cut.txt") == refuses(1, "cut.txt:2:16: {message}")
+  })
+}
+
+test "halves of a shot that trade places around another make no new work" with scenarios {
+  later = """
+    frame 500                 520                 560                 580
+    V2                        [b 2040 -100%      ]
+    V1    [a 1021            ]                    [a 1001            ]
+
+    """
+  with_tool(() => {
+    scenarios.write_file("old.txt", two_shots)
+    scenarios.write_file("new.txt", later)
+    expect run_command("compare old.txt new.txt")
+      == prints("No new work, and every frame is still needed.")
+  })
+}
+
+test "compare --during gives only the frames that swapped shots gain and lose" with scenarios {
+  later = """
+    frame 0                   40                  80
+    V1    [b 2011            ][a 1004            ]
+
+    """
+  with_tool(() => {
+    scenarios.write_file("old.txt", two_shots)
+    scenarios.write_file("new.txt", later)
+    expect run_command("compare old.txt new.txt --during 0-39") == prints("""
+      shot  status    count  frames
+      a     unneeded      3  993-995
+      b     new          10  2049-2058
+      b     new+seen      2  2049-2050
+
+      10 frames of new work (2 seen), 3 no longer needed.
+      """)
+  })
+}
+
+test "--as-done matches a shot however its accent is typed, but not in other capitals"
+    with scenarios {
+  cut = """
+    frame 0         10        20        30
+    V1    [cafe\u{301} 1  ][雨 11   ][Caf\u{e9} 1  ]
+
+    """
+  with_tool(() => {
+    expect run_todo(cut, "done caf\u{e9} 1-6\ndone 雨 11-15\n", "--as-done --spare 0")
+      == prints("done Caf\u{e9} 1-10\ndone caf\u{e9} 7-10\ndone 雨 16-20")
+  })
+}
+
+test "a seen frame that's too high for a sheet to name is unfilmed" with scenarios {
+  cut = "frame 0                   10\nV1    [a 999999995       ]\n"
+  expected = prints("""
+    shot  status    count  frames
+    a     new          11  999999988-999999994,999999996-999999999
+    a     new+seen      4  999999996-999999999
+    a     unfilmed      5  1000000000-1000000004
+
+    11 frames of new work (4 seen), 0 no longer needed.
+    5 frames seen but never filmed.
+    """)
+  with_tool(() => {
+    expect run_todo(cut, "done a 999999995\n") == CommandResult { ..expected, exit_code: 4 }
+  })
+}
+
+test "standard input can't be given twice, which is reported after any bad option" with scenarios {
+  with_tool(() => {
+    expect run_command("compare - -", input: two_shots)
+      == refuses(2, "only one timeline can come from standard input (see --help)")
+    expect run_command("todo - -", input: two_shots)
+      == refuses(2, "only one file can come from standard input (see --help)")
+    expect run_command("compare - - --as-done")
+      == refuses(2, "--as-done is only for todo (see --help)")
+    expect run_command("todo - - --least 9") == refuses(2, "--least is above --spare (see --help)")
+  })
+}

@@ -23,7 +23,11 @@ data Options {
   where least is none or command is :todo(_, _), "--least is only for todo",
     not as_done or command is :todo(_, _), "--as-done is only for todo",
     during is none or command is not :todo(_, _), "--during is only for list and compare",
-    (least else 0) <= spare, "--least is above --spare"
+    (least else 0) <= spare, "--least is above --spare",
+    not (command is :compare(earlier, later) and are_both_stdin(earlier, later)),
+    "only one timeline can come from standard input",
+    not (command is :todo(cut, sheet) and are_both_stdin(cut, sheet)),
+    "only one file can come from standard input"
 
 type Command =
   | list(timeline: cli.FileOrDash)  // list each shot's frames
@@ -34,6 +38,10 @@ type Command =
 
 Options is cli.Cli {
   spare as "-s --spare N", during as "--during A-B", least as "--least K", command as "COMMAND"
+}
+
+fn are_both_stdin(first: cli.FileOrDash, second: cli.FileOrDash) -> Bool {
+  first.file() is none and second.file() is none
 }
 
 fn read_file<T: Owned>(file: cli.FileOrDash, parse: fn(Str) -> T fails BadText) -> T {
@@ -107,16 +115,6 @@ fn run(options: Options, edit warnings: List<Text>) -> Outcome {
 
 fn main() -> u8 {
   options = cli.read<Options>("visframes") catch e { return cli.report(e) }
-  if options.command is :compare(earlier, later)
-      and earlier.file() is none
-      and later.file() is none {
-    return cli.report(cli.invalid("visframes", "only one timeline can come from standard input"))
-  }
-
-  if options.command is :todo(cut, sheet) and cut.file() is none and sheet.file() is none {
-    return cli.report(cli.invalid("visframes", "only one file can come from standard input"))
-  }
-
   var warnings = List<Text>()  // They're held back until the report has been written.
   outcome = run(options, edit warnings) catch e {
     return match e {

@@ -450,8 +450,8 @@ test "todo agrees with going through the sheet frame by frame" (
     run = run_todo(cut.drawing(), sheet.text(), options)
     expect run.exit_code == (if expected.unfilmed.is_empty() { 0 } else { 4 })
     expect run.stderr == warnings
-    expect run.stdout.ends_with("{expected.totals()}\n{expected.warning()}")
-    rows = run.stdout.trim_suffix(expected.warning())
+    expect run.stdout.ends_with("{expected.totals()}\n{expected.unfilmed_line()}")
+    rows = run.stdout.trim_suffix(expected.unfilmed_line())
     expect printed(rows, "new") == expected.change.new
     expect printed(rows, "new+seen") == expected.change.new_and_seen
     expect printed(rows, "unneeded") == expected.change.unneeded
@@ -459,7 +459,7 @@ test "todo agrees with going through the sheet frame by frame" (
     expect row_names(rows) == expected.row_names()
 
     lines = run_todo(cut.drawing(), sheet.text(), "{options} --as-done")
-    expect lines.exit_code == run.exit_code and lines.stderr == warnings + expected.warning()
+    expect lines.exit_code == run.exit_code and lines.stderr == warnings + expected.unfilmed_line()
     expect sheet_model.listed_as_done(lines.stdout) == expected.change.new
     expect lines.stdout.lines().map(line => "{line.words().list()[1]} new")
       == expected.row_names().filter(name => name.ends_with("new"))
@@ -493,7 +493,7 @@ test "with --as-done's lines added, neither the edit nor a part of it has new wo
 
   // With the lines added, no shot is warned of, and the sheet is only empty if there were none.
   still_empty = if work.change.new.is_empty() { draft.file_warning("sheet.txt") } else { "" }
-  stderr = cut.file_warning("cut.txt") + still_empty + work.warning()
+  stderr = cut.file_warning("cut.txt") + still_empty + work.unfilmed_line()
   options = "--spare {max(a, b)} --least {min(a, b)} --as-done"
   with_tool(() => {
     first = run_todo(cut.drawing(), sheet, options)

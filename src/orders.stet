@@ -10,6 +10,8 @@ pub data Order {
   unchecked: List<Text>,  // The shots to warn of, since they have new work and no `filmed` line.
 }
 
+pub fn Order.has_unfilmed_frames(self) -> Bool { @unfilmed.count() > 0 }
+
 spec fn is_usable(timeline: Timeline, sheet: Sheet, shot: Text, frame: Int) -> Bool {
   timeline.reaches_screen(shot, frame) and is_filmed(sheet.filmed, shot, frame)
 }

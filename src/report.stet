@@ -22,7 +22,7 @@ pub fn comparison(changes: Changes) -> Text { work_table(changes, ShotFrames { b
 
 pub fn work_order(order: Order) -> Text {
   work = work_table(order.changes, order.unfilmed)
-  if unfilmed_warning(order) is some(warning) { "{work}{warning}\n" } else { work }
+  if order.has_unfilmed_frames() { "{work}{unfilmed_line(order)}\n" } else { work }
 }
 
 // Writes what to add to the end of the sheet once the new work is finished.
@@ -36,9 +36,8 @@ pub fn done_lines(order: Order, sheet: Sheet) -> Text {
   if sheet.ends_mid_line and not lines.is_empty() { "\n{lines}" } else { lines }
 }
 
-pub fn unfilmed_warning(order: Order) -> Text? {
-  count = order.unfilmed.count()
-  if count == 0 { none } else { "{count.with_noun("frame")} seen but never filmed." }
+pub fn unfilmed_line(order: Order) -> Text {
+  "{order.unfilmed.count().with_noun("frame")} seen but never filmed."
 }
 
 // Only a status that has frames gets a row.

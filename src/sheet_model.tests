@@ -158,7 +158,7 @@ pub fn Draft.shot_warnings(self, ordered: Frames) -> Text {
 }
 
 // Returns the line about unfilmed frames, or "" if there are none.
-pub fn Todo.warning(self) -> Text {
+pub fn Todo.unfilmed_line(self) -> Text {
   if @unfilmed.is_empty() { "" } else { "{model.how_many(@unfilmed)} seen but never filmed.\n" }
 }
 

@@ -4,7 +4,8 @@ import server/scenarios { CommandResult, run_command, start_command }
 import ./model { Edit, Spot, Window, last_line, printed, row_names }
 import ./sheet_model { Ending, Plan }
 
-const first_cut = """
+// Every simulated machine starts with this in the file `stacked`.
+const stacked_edit = """
   frame 0         10        20        30        40
   V2         [logo 1  ]
   V1    [sh020 2001        ][sh010 1001 200%   ]
@@ -12,7 +13,7 @@ const first_cut = """
   """
 
 fn with_tool(scene: fn()) {
-  scenarios.run(main, autostart: false, files: [("first", first_cut)], scene)
+  scenarios.run(main, autostart: false, files: [("stacked", stacked_edit)], scene)
 }
 
 fn prints(lines: Str) -> CommandResult { CommandResult { stdout: "{lines}\n" } }
@@ -23,7 +24,7 @@ fn refuses(exit_code: u8, message: Str) -> CommandResult {
 
 test "list prints each shot's frames, from a file or from standard input" with scenarios {
   with_tool(() => {
-    expect run_command(each("list first", "list -"), input: first_cut) == prints("""
+    expect run_command(each("list stacked", "list -"), input: stacked_edit) == prints("""
       shot   status  count  frames
       logo   seen       10  1-10
       logo   needed     19  0-18
@@ -41,9 +42,9 @@ test "list prints each shot's frames, from a file or from standard input" with s
 
 test "--spare sets the number of spare frames" with scenarios {
   with_tool(() => {
-    expect run_command("list first --spare 2").stdout.contains("18  1999-2007,2014-2022\n")
-    expect run_command("-s 0 list first").stdout.contains("40 frames seen, 40 needed")
-    expect run_command("list first --spare {each("-1", "1000000000", "x")}").exit_code == 2
+    expect run_command("list stacked --spare 2").stdout.contains("18  1999-2007,2014-2022\n")
+    expect run_command("-s 0 list stacked").stdout.contains("40 frames seen, 40 needed")
+    expect run_command("list stacked --spare {each("-1", "1000000000", "x")}").exit_code == 2
   })
 }
 
@@ -61,12 +62,12 @@ test "both commands use the whole of a large --spare" with scenarios {
 }
 
 test "compare lists new work and frames that are no longer needed" with scenarios {
-  second_cut = """
+  later = """
     frame 0         10        20        30        40
     V1    [sh020 2001             ][sh040 4001   ]
     """
   with_tool(() => {
-    expect run_command("compare first - -s 2", input: second_cut) == prints("""
+    expect run_command("compare stacked - -s 2", input: later) == prints("""
       shot   status    count  frames
       logo   unneeded     13  0-12
       sh010  unneeded     43  999-1041
@@ -87,7 +88,7 @@ test "shots that are moved, split, reversed or put on another track make no new 
     V1    [sh010 1039 -200%  ][sh020 2016][sh020 2001][logo 10 -100% ]
     """
   with_tool(() => {
-    expect run_command("compare first - -s {each(0, 8)}", input: shuffled)
+    expect run_command("compare stacked - -s {each(0, 8)}", input: shuffled)
       == prints("No new work, and every frame is still needed.")
   })
 }
@@ -110,9 +111,9 @@ test "a bad timeline exits with 1, and a bad command line or a missing file with
       == refuses(1, "-:2:7: this '[' has no ']'")
     expect run_command("list -", input: [255]) == refuses(1, "-: this isn't UTF-8 text")
     expect run_command("list x") == refuses(2, "\"x\": no such file or folder")
-    expect run_command("compare first -", input: "V1")
+    expect run_command("compare stacked -", input: "V1")
       == refuses(1, "-:1:1: expected a ruler first, such as 'frame 0    24    48'")
-    expect run_command("compare - -", input: first_cut).exit_code == 2
+    expect run_command("compare - -", input: stacked_edit).exit_code == 2
     expect run_command("list").exit_code == 2
     expect run_command("--help").stdout.contains("usage")
   })
@@ -120,7 +121,7 @@ test "a bad timeline exits with 1, and a bad command line or a missing file with
 
 test "a reader that goes away ends the tool with 141" with scenarios {
   with_tool(() => {
-    process = start_command("list first")
+    process = start_command("list stacked")
     process.close_output()
     expect process.wait_for_exit(1m) == 141
   })
@@ -188,17 +189,17 @@ test "moving a whole section to the end of an edit changes nothing" (cut: Edit, 
   })
 }
 
-const cut1: [u8] = embed "../examples/cut1.txt"
-const cut2: [u8] = embed "../examples/cut2.txt"
+const example_earlier: [u8] = embed "../examples/cut1.txt"
+const example_later: [u8] = embed "../examples/cut2.txt"
 
-test "the README's examples" with scenarios {
+test "the README's examples of list and compare" with scenarios {
   with_tool(() => {
-    scenarios.write_file("cut1", cut1)
+    scenarios.write_file("cut1", example_earlier)
     expect run_command("list cut1").stdout
       .ends_with("149 frames seen, 229 needed with 8 spare at each end.\n")
     expect last_line(run_command("list cut1 --during 30-69").stdout)
       == "44 frames seen, 92 needed with 8 spare at each end."
-    expect run_command("compare cut1 -", input: cut2) == prints("""
+    expect run_command("compare cut1 -", input: example_later) == prints("""
       shot   status    count  frames
       sh010  new          12  1019-1030
       sh010  new+seen     12  1019-1030
@@ -211,7 +212,7 @@ test "the README's examples" with scenarios {
   })
 }
 
-const three_shots = """
+const uneven_shots = """
   frame 0                   40                  92                  112
   V1    [a 1006            ][b 2009            ][c 3001            ]
   """
@@ -244,9 +245,9 @@ test "todo orders what isn't done, from files or from standard input" with scena
     34 frames of new work (22 seen), 13 no longer needed.
     """)
   with_tool(() => {
-    warned = CommandResult { ..expected, stderr: unchecked("b") }
-    expect run_todo(three_shots, sheet) == warned
-    expect run_command("todo - sheet.txt", input: three_shots) == warned
+    warned = CommandResult { ..expected, stderr: unchecked_warning("b") }
+    expect run_todo(uneven_shots, sheet) == warned
+    expect run_command("todo - sheet.txt", input: uneven_shots) == warned
     expect run_command("todo cut.txt -", input: sheet) == warned
   })
 }
@@ -264,7 +265,7 @@ test "--least tops up the ends that have too few spare frames" with scenarios {
     12 frames of new work (0 seen), 0 no longer needed.
     """)
   with_tool(() => {
-    warned = CommandResult { ..expected, stderr: unchecked("b") }
+    warned = CommandResult { ..expected, stderr: unchecked_warning("b") }
     expect run_todo(cut, "filmed a 1001-1100\ndone a 1001-1056\ndone b 2001-2058\n", "--least 4")
       == warned
     expect run_command("--least 4 todo cut.txt sheet.txt") == warned
@@ -334,7 +335,7 @@ test "done frames may be stepped" with scenarios {
 
 test "a mistake in a sheet exits with 1, and one in the timeline comes first" with scenarios {
   with_tool(() => {
-    expect run_todo(three_shots, "# plates\ndone a 993-1056\nfilmed a 1001-1100\n")
+    expect run_todo(uneven_shots, "# plates\ndone a 993-1056\nfilmed a 1001-1100\n")
       == refuses(1, "sheet.txt:2:8: frame 993 is done, but only 1001-1100 were filmed")
     expect run_command("todo cut.txt -", input: [255]) == refuses(1, "-: this isn't UTF-8 text")
     expect run_command("todo cut.txt x") == refuses(2, "\"x\": no such file or folder")
@@ -349,19 +350,19 @@ fn is_bad_command(run: CommandResult, message: Str) -> Bool {
 
 test "--least is only for todo, and can't be above --spare" with scenarios {
   with_tool(() => {
-    expect is_bad_command(run_todo(three_shots, "", "--spare 4 --least 5"), "--least is above")
-    expect is_bad_command(run_todo(three_shots, "", "--least 9"), "--least is above")
-    expect is_bad_command(run_todo(three_shots, "", "--least -1"), "--least")
-    expect run_todo(three_shots, "", "--least 8").exit_code == 0
-    other = each("list first", "compare first first")
+    expect is_bad_command(run_todo(uneven_shots, "", "--spare 4 --least 5"), "--least is above")
+    expect is_bad_command(run_todo(uneven_shots, "", "--least 9"), "--least is above")
+    expect is_bad_command(run_todo(uneven_shots, "", "--least -1"), "--least")
+    expect run_todo(uneven_shots, "", "--least 8").exit_code == 0
+    other = each("list stacked", "compare stacked stacked")
     expect is_bad_command(run_command("{other} --least 0"), "only for todo")
   })
 }
 
 test "todo takes two files, and just one from standard input" with scenarios {
   with_tool(() => {
-    expect is_bad_command(run_command("todo - -", input: three_shots), "only one file")
-    expect is_bad_command(run_command("todo first"), "too few")
+    expect is_bad_command(run_command("todo - -", input: uneven_shots), "only one file")
+    expect is_bad_command(run_command("todo stacked"), "too few")
   })
 }
 
@@ -378,11 +379,11 @@ test "todo uses the whole of a large --spare and --least" with scenarios {
 test "--as-done prints lines for the sheet, and unfilmed frames on standard error" with scenarios {
   sheet = "filmed sh010 1001-1067\ndone sh010 1001-1018\ndone sh015 493-536\n"
   with_tool(() => {
-    scenarios.write_file("cut.txt", cut1)
+    scenarios.write_file("cut.txt", example_earlier)
     expect run_command("todo cut.txt - --as-done --spare 4", input: sheet) == CommandResult {
       exit_code: 4,
       stdout: "done rain 97-154\ndone sh010 1035-1067\ndone sh020 1997-2035\n",
-      stderr: "{unchecked("rain")}{unchecked("sh020")}1 frame seen but never filmed.\n",
+      stderr: "{unchecked_warning("rain")}{unchecked_warning("sh020")}1 frame seen but never filmed.\n",
     }
   })
 }
@@ -390,8 +391,8 @@ test "--as-done prints lines for the sheet, and unfilmed frames on standard erro
 test "--as-done prints nothing if there's no new work, and leaves the sheet alone" with scenarios {
   sheet = "done a 0-5000\ndone b 0-5000\ndone c 0-5000\n"
   with_tool(() => {
-    expect run_todo(three_shots, sheet, "--as-done") == CommandResult {}
-    expect run_todo(three_shots, "done a 0-5000", "--as-done")
+    expect run_todo(uneven_shots, sheet, "--as-done") == CommandResult {}
+    expect run_todo(uneven_shots, "done a 0-5000", "--as-done")
       == prints("\ndone b 2001-2068\ndone c 2993-3028")
     expect scenarios.read_file("sheet.txt") == "done a 0-5000"
   })
@@ -402,19 +403,19 @@ const example_sheet: [u8] = embed "../examples/sheet.txt"
 test "the README's examples of todo" with scenarios {
   with_tool(() => {
     scenarios.write_file("sheet", example_sheet)
-    expect run_command("todo - sheet", input: cut2).stdout.ends_with("""
+    expect run_command("todo - sheet", input: example_later).stdout.ends_with("""
       16 frames of new work (16 seen), 62 no longer needed.
       1 frame seen but never filmed.
 
       """)
-    expect run_command("todo - sheet --as-done", input: cut2).stdout
+    expect run_command("todo - sheet --as-done", input: example_later).stdout
       == "done sh010 1019-1030\ndone sh020 2021-2024\n"
   })
 }
 
 test "--as-done is only for todo" with scenarios {
   with_tool(() => {
-    other = each("list first", "compare first first")
+    other = each("list stacked", "compare stacked stacked")
     expect is_bad_command(run_command("{other} --as-done"), "--as-done is only for todo")
   })
 }
@@ -429,7 +430,7 @@ test "--as-done's lines can be read back, for odd names and at the limits of fra
     options = "--as-done {each("-s 0", "-s 8 --least 8", "-s 999999999 --least 999999999")}"
     first = run_todo(cut, "", options)
     expect first.stdout.starts_with("done ")
-    stderr = first.stderr.trim_prefix(no_lines("sheet.txt"))
+    stderr = first.stderr.trim_prefix(no_lines_warning("sheet.txt"))
     expect run_todo(cut, first.stdout, options) == CommandResult { ..first, stdout: "", stderr }
   })
 }
@@ -504,7 +505,8 @@ test "with --as-done's lines added, neither the edit nor a part of it has new wo
   })
 }
 
-const three_cuts = """
+// Each shot lasts 40 frames, and starts on the source frame that its number suggests.
+const numbered_shots = """
   frame 0                   40                  80                  120
   V1    [sh010 1001 =======][sh020 2001 =======][sh030 3001 =======]
   """
@@ -512,7 +514,7 @@ const three_cuts = """
 test "--during lists a stretch, with spare frames at the ends that it makes" with scenarios {
   with_tool(() => {
     command = each("list - --during 30-79", "--during 30-79 list -")
-    expect run_command(command, input: three_cuts) == prints("""
+    expect run_command(command, input: numbered_shots) == prints("""
       shot   status  count  frames
       sh010  seen       10  1031-1040
       sh010  needed     26  1023-1048
@@ -568,7 +570,7 @@ test "a stretch may begin partway through a dissolve, at any speed" with scenari
 test "a stretch outside the edit has no rows" with scenarios {
   with_tool(() => {
     stretch = each("120-500", "999999999")
-    expect run_command("list - --during {stretch}", input: three_cuts) == prints("""
+    expect run_command("list - --during {stretch}", input: numbered_shots) == prints("""
       shot  status  count  frames
 
       0 frames seen, 0 needed with 8 spare at each end.
@@ -576,10 +578,10 @@ test "a stretch outside the edit has no rows" with scenarios {
   })
 }
 
-// Compares three_cuts with an edit that has these bars under the same ruler.
+// Compares numbered_shots with an edit that has these bars under the same ruler.
 fn compare_with_bars(bars: Str, options: Str) -> CommandResult {
-  scenarios.write_file("old.txt", three_cuts)
-  scenarios.write_file("new.txt", "{three_cuts.lines()[0]}\nV1    {bars}\n")
+  scenarios.write_file("old.txt", numbered_shots)
+  scenarios.write_file("new.txt", "{numbered_shots.lines()[0]}\nV1    {bars}\n")
   run_command("compare old.txt new.txt {options}")
 }
 
@@ -615,7 +617,7 @@ test "compare --during leaves out a change elsewhere, and a move across the stre
 test "a mistake outside the stretch is still reported" with scenarios {
   cut = "frame 0    5\nV1    [a 1]\nframe 5    10\nV1    [b 1"
   with_tool(() => {
-    command = each("list -", "compare first -", "compare - first")
+    command = each("list -", "compare stacked -", "compare - stacked")
     expect run_command("{command} --during 0-2", input: cut)
       == refuses(1, "-:4:7: this '[' has no ']'")
   })
@@ -641,14 +643,17 @@ test "a stretch is one frame or one plain range, within the limit" with scenario
     "9".repeat(30),
   )
   with_tool(() => {
-    command = each("list first", "compare first first")
+    command = each("list stacked", "compare stacked stacked")
     expect is_bad_command(run_command("{command} --during={stretch}"), "--during")
   })
 }
 
 test "--during isn't for todo" with scenarios {
   with_tool(() => {
-    expect is_bad_command(run_todo(three_cuts, "", "--during 0-39"), "only for list and compare")
+    expect is_bad_command(
+      run_todo(numbered_shots, "", "--during 0-39"),
+      "only for list and compare",
+    )
   })
 }
 
@@ -798,7 +803,7 @@ test "however a sheet ends, --as-done's lines begin on a line of their own, with
   })
 }
 
-fn unchecked(shot: Str) -> Text {
+fn unchecked_warning(shot: Str) -> Text {
   "visframes: {shot} has no 'filmed' line, so its new work wasn't checked\n"
 }
 
@@ -816,19 +821,19 @@ test "a misspelled filmed line leaves a warning that the shot wasn't checked" wi
     25 frames of new work (17 seen), 62 no longer needed.
     """)
   with_tool(() => {
-    expect run_todo(cut2.utf8_lossy(), sheet)
-      == CommandResult { ..expected, stderr: unchecked("sh020") }
+    expect run_todo(example_later.utf8_lossy(), sheet)
+      == CommandResult { ..expected, stderr: unchecked_warning("sh020") }
   })
 }
 
-test "so does a shot that's misspelled in the edit, before the line on unfilmed frames"
+test "a shot that's misspelled in the edit is warned of, before the line on unfilmed frames"
     with scenarios {
-  cut = cut2.utf8_lossy().replace("sh010", "SH010")
+  cut = example_later.utf8_lossy().replace("sh010", "SH010")
   with_tool(() => {
     expect run_todo(cut, example_sheet.utf8_lossy(), "--as-done") == CommandResult {
       exit_code: 4,
       stdout: "done SH010 993-1058\ndone sh020 2021-2024\n",
-      stderr: "{unchecked("SH010")}1 frame seen but never filmed.\n",
+      stderr: "{unchecked_warning("SH010")}1 frame seen but never filmed.\n",
     }
   })
 }
@@ -841,7 +846,7 @@ test "shots are warned of in the report's order, and named as it names them" wit
     """
   with_tool(() => {
     run = run_todo(cut, "filmed c 0-99\ndone a 1-5", each("", "--as-done"))
-    expect run.exit_code == 0 and run.stderr == ["B", "b", "\u{e9}"].map(unchecked).join("")
+    expect run.exit_code == 0 and run.stderr == ["B", "b", "\u{e9}"].map(unchecked_warning).join("")
   })
 }
 
@@ -861,9 +866,9 @@ test "other padding is valid, and so is a list that only might have separators" 
   })
 }
 
-fn no_clips(file: Str) -> Text { "visframes: {file} has no clips\n" }
+fn no_clips_warning(file: Str) -> Text { "visframes: {file} has no clips\n" }
 
-fn no_lines(file: Str) -> Text { "visframes: {file} has no 'filmed' or 'done' lines\n" }
+fn no_lines_warning(file: Str) -> Text { "visframes: {file} has no 'filmed' or 'done' lines\n" }
 
 test "an edit that's cut off after its ruler gets a warning" with scenarios {
   expected = prints("""
@@ -877,7 +882,7 @@ test "an edit that's cut off after its ruler gets a warning" with scenarios {
     scenarios.write_file("old.txt", two_shots)
     scenarios.write_file("new.txt", "{two_shots.lines()[0]}\n")
     expect run_command("compare old.txt new.txt")
-      == CommandResult { ..expected, stderr: no_clips("new.txt") }
+      == CommandResult { ..expected, stderr: no_clips_warning("new.txt") }
   })
 }
 
@@ -890,7 +895,8 @@ test "an empty sheet gets a warning" with scenarios {
     56 frames of new work (40 seen), 0 no longer needed.
     """)
   with_tool(() => {
-    expect run_todo(one_shot, "") == CommandResult { ..expected, stderr: no_lines("sheet.txt") }
+    expect run_todo(one_shot, "")
+      == CommandResult { ..expected, stderr: no_lines_warning("sheet.txt") }
   })
 }
 
@@ -898,13 +904,14 @@ test "a file is warned of just when the whole of it has no clips, or no lines" w
   bare = each("frame 0 5", "frame 0    5\n      |....|\nV1\n# V2  [a 1]\nframe 5 9\nV1 ==")
   with_tool(() => {
     scenarios.write_file("x", bare)
-    expect run_command("list x --during 3").stderr == no_clips("x")
-    expect run_command("compare x -", input: bare).stderr == no_clips("x") + no_clips("-")
-    expect run_command("compare x x").stderr == no_clips("x") + no_clips("x")
+    expect run_command("list x --during 3").stderr == no_clips_warning("x")
+    expect run_command("compare x -", input: bare).stderr
+      == no_clips_warning("x") + no_clips_warning("-")
+    expect run_command("compare x x").stderr == no_clips_warning("x") + no_clips_warning("x")
     expect run_command("todo x - --as-done", input: "\u{feff}# done a 1\n\n")
-      == CommandResult { stderr: no_clips("x") + no_lines("-") }
+      == CommandResult { stderr: no_clips_warning("x") + no_lines_warning("-") }
     for sheet in ["filmed a 1", "done a 1"] {
-      expect run_command("todo x -", input: sheet).stderr == no_clips("x")
+      expect run_command("todo x -", input: sheet).stderr == no_clips_warning("x")
     }
 
     one_clip = "{bare}\nframe 9    14\nV2\nV1    [a 1]"

@@ -1,109 +1,68 @@
-// These tests run the real main on a simulated machine.
+// These tests run the real main on a simulated machine. First come the helpers and edits that
+// end_to_end/ shares, with a file there for each subject. Then come the ways that a run can fail.
 import unicode
 import server/scenarios { CommandResult, run_command, start_command }
-import ./model { Edit, Spot, Window, last_line, printed, row_names }
+import ./model { Edit, Spot, last_line, printed, row_names }
 import ./sheet_model { Ending, Plan }
+import ./end_to_end/compare { check_compare, nothing_changed }
+import ./end_to_end/list { check_list }
+
+pub fn with_tool(scene: fn()) {
+  scenarios.run(main, autostart: false, files: [("stacked", stacked_edit)], scene)
+}
+
+pub fn run_todo(cut: Str, sheet: Str, options: Str = "") -> CommandResult {
+  scenarios.write_file("cut.txt", cut)
+  scenarios.write_file("sheet.txt", sheet)
+  run_command("todo cut.txt sheet.txt {options}")
+}
+
+pub fn prints(lines: Str) -> CommandResult { CommandResult { stdout: "{lines}\n" } }
+
+pub fn refuses(exit_code: u8, message: Str) -> CommandResult {
+  CommandResult { exit_code, stderr: "visframes: {message}\n" }
+}
+
+pub fn is_bad_command(run: CommandResult, message: Str) -> Bool {
+  run.exit_code == 2 and run.stdout == "" and run.stderr.contains(message)
+}
+
+pub fn unchecked_warning(shot: Str) -> Text {
+  "visframes: {shot} has no 'filmed' line, so its new work wasn't checked\n"
+}
+
+pub fn no_clips_warning(file: Str) -> Text { "visframes: {file} has no clips\n" }
+
+pub fn no_lines_warning(file: Str) -> Text { "visframes: {file} has no 'filmed' or 'done' lines\n" }
+
+pub type Spare = Int where 0 <= it <= 9
 
 // Every simulated machine starts with this in the file `stacked`.
-const stacked_edit = """
+pub const stacked_edit = """
   frame 0         10        20        30        40
   V2         [logo 1  ]
   V1    [sh020 2001        ][sh010 1001 200%   ]
   V0    [sh030 3001        ]
   """
 
-fn with_tool(scene: fn()) {
-  scenarios.run(main, autostart: false, files: [("stacked", stacked_edit)], scene)
-}
+pub const one_shot = "frame 0                   40\nV1    [a 1001            ]\n"
 
-fn prints(lines: Str) -> CommandResult { CommandResult { stdout: "{lines}\n" } }
+pub const two_shots = """
+  frame 0                   40                  80
+  V1    [a 1001            ][b 2001            ]
 
-fn refuses(exit_code: u8, message: Str) -> CommandResult {
-  CommandResult { exit_code, stderr: "visframes: {message}\n" }
-}
+  """
 
-test "list prints each shot's frames, from a file or from standard input" with scenarios {
-  with_tool(() => {
-    expect run_command(each("list stacked", "list -"), input: stacked_edit) == prints("""
-      shot   status  count  frames
-      logo   seen       10  1-10
-      logo   needed     19  0-18
-      sh010  seen       20  1001-1039x2
-      sh010  needed     55  993-1047
-      sh020  seen       10  2001-2005,2016-2020
-      sh020  needed     36  1993-2028
-      sh030  seen        0  none
-      sh030  needed      0  none
+pub const uneven_shots = """
+  frame 0                   40                  92                  112
+  V1    [a 1006            ][b 2009            ][c 3001            ]
+  """
 
-      40 frames seen, 110 needed with 8 spare at each end.
-      """)
-  })
-}
+pub const example_earlier: [u8] = embed "../examples/cut1.txt"
 
-test "--spare sets the number of spare frames" with scenarios {
-  with_tool(() => {
-    expect run_command("list stacked --spare 2").stdout.contains("18  1999-2007,2014-2022\n")
-    expect run_command("-s 0 list stacked").stdout.contains("40 frames seen, 40 needed")
-    expect run_command("list stacked --spare {each("-1", "1000000000", "x")}").exit_code == 2
-  })
-}
+pub const example_later: [u8] = embed "../examples/cut2.txt"
 
-test "both commands use the whole of a large --spare" with scenarios {
-  spare = each(12, 24, 1000, 65_536, 999_999_999)
-  with_tool(() => {
-    scenarios.write_file("earlier", "frame 0             1\nV1    [a 999999999 ]")
-    later = "frame 0             2\nV1    [a 999999999 ]"
-    listed = run_command("list earlier -s {spare}").stdout
-    expect listed.contains("  {999_999_999 - spare}-{999_999_999 + spare}\n")
-    compared = run_command("compare earlier - -s {spare}", input: later).stdout
-    expect compared.contains("  1  {1_000_000_000 + spare}\n")
-    expect last_line(compared) == "1 frame of new work (0 seen), 0 no longer needed."
-  })
-}
-
-test "compare lists new work and frames that are no longer needed" with scenarios {
-  later = """
-    frame 0         10        20        30        40
-    V1    [sh020 2001             ][sh040 4001   ]
-    """
-  with_tool(() => {
-    expect run_command("compare stacked - -s 2", input: later) == prints("""
-      shot   status    count  frames
-      logo   unneeded     13  0-12
-      sh010  unneeded     43  999-1041
-      sh020  new          11  2008-2013,2023-2027
-      sh020  new+seen      9  2008-2013,2023-2025
-      sh040  new          19  3999-4017
-      sh040  new+seen     15  4001-4015
-
-      30 frames of new work (24 seen), 56 no longer needed.
-      """)
-  })
-}
-
-test "shots that are moved, split, reversed or put on another track make no new work"
-    with scenarios {
-  shuffled = """
-    frame 500                 520         525         530             540
-    V1    [sh010 1039 -200%  ][sh020 2016][sh020 2001][logo 10 -100% ]
-    """
-  with_tool(() => {
-    expect run_command("compare stacked - -s {each(0, 8)}", input: shuffled)
-      == prints("No new work, and every frame is still needed.")
-  })
-}
-
-test "shots are matched by name, and printed in the order of their bytes" with scenarios {
-  with_tool(() => {
-    scenarios.write_file("earlier", "frame 0    5    10\nV1    [\u{e9} 1][a 1]")
-    later = "frame 0    5    10   15   20\nV1    [e\u{301} 1][b 1][A 1][B 1]"
-    expect row_names(run_command("list -", input: later).stdout)
-        .filter(row => row.ends_with("seen"))
-      == ["A seen", "B seen", "b seen", "\u{e9} seen"]
-    expect row_names(run_command("compare earlier -", input: later).stdout)
-      == ["A new", "A new+seen", "B new", "B new+seen", "a unneeded", "b new", "b new+seen"]
-  })
-}
+pub const example_sheet: [u8] = embed "../examples/sheet.txt"
 
 test "a bad timeline exits with 1, and a bad command line or a missing file with 2" with scenarios {
   with_tool(() => {
@@ -127,71 +86,6 @@ test "a reader that goes away ends the tool with 141" with scenarios {
   })
 }
 
-type Spare = Int where 0 <= it <= 9
-
-fn check_list(cut: Edit, spare: Spare, during: Window?) {
-  run = run_command("list - -s {spare} {during?.option() else ""}", input: cut.drawing())
-  expect run.exit_code == 0 and run.stderr == cut.file_warning("-")
-  window = during else model.all_time
-  seen = cut.seen(window)
-  needed = cut.needed(spare, window)
-  expect printed(run.stdout, "seen") == seen
-  expect printed(run.stdout, "needed") == needed
-  expect row_names(run.stdout)
-    == cut.shots(window).flat_map(shot => ["{shot.name} seen", "{shot.name} needed"])
-  expect last_line(run.stdout) == model.list_totals(seen, needed, spare)
-}
-
-test "list agrees with playing the edit frame by frame" (cut: Edit, spare: Spare) with scenarios {
-  with_tool(() => check_list(cut, spare, none))
-}
-
-fn check_compare(earlier: Edit, later: Edit, spare: Spare, during: Window?) {
-  scenarios.write_file("earlier", earlier.drawing())
-  options = "-s {spare} {during?.option() else ""}"
-  run = run_command("compare earlier - {options}", input: later.drawing())
-  expect run.exit_code == 0
-  expect run.stderr == earlier.file_warning("earlier") + later.file_warning("-")
-  window = during else model.all_time
-  had = earlier.needed(spare)
-  change = model.Change {
-    new: later.needed(spare, window).difference(had),
-    new_and_seen: later.seen(window).difference(had),
-    unneeded: earlier.needed(spare, window).difference(later.needed(spare)),
-  }
-
-  expect printed(run.stdout, "new") == change.new
-  expect printed(run.stdout, "new+seen") == change.new_and_seen
-  expect printed(run.stdout, "unneeded") == change.unneeded
-  expect row_names(run.stdout) == change.row_names()
-  expect last_line(run.stdout) == change.totals()
-}
-
-test "compare agrees with playing both edits" (earlier: Edit, later: Edit, spare: Spare)
-    with scenarios {
-  with_tool(() => check_compare(earlier, later, spare, none))
-}
-
-// What `compare earlier -` gives for an edit and another with the same clips.
-fn nothing_changed(cut: Edit) -> CommandResult {
-  stderr = cut.file_warning("earlier") + cut.file_warning("-")
-  CommandResult { ..prints("No new work, and every frame is still needed."), stderr }
-}
-
-test "moving a whole section to the end of an edit changes nothing" (cut: Edit, spare: Spare)
-    with scenarios {
-  sections = cut.rest + [cut.first]
-  moved = Edit { start: 3 - cut.start, first: sections[0], rest: sections[1..] }
-  with_tool(() => {
-    scenarios.write_file("earlier", cut.drawing())
-    expect run_command("compare earlier - -s {spare}", input: moved.drawing())
-      == nothing_changed(cut)
-  })
-}
-
-const example_earlier: [u8] = embed "../examples/cut1.txt"
-const example_later: [u8] = embed "../examples/cut2.txt"
-
 test "the README's examples of list and compare" with scenarios {
   with_tool(() => {
     scenarios.write_file("cut1", example_earlier)
@@ -210,17 +104,6 @@ test "the README's examples of list and compare" with scenarios {
       12 frames of new work (12 seen), 68 no longer needed.
       """)
   })
-}
-
-const uneven_shots = """
-  frame 0                   40                  92                  112
-  V1    [a 1006            ][b 2009            ][c 3001            ]
-  """
-
-fn run_todo(cut: Str, sheet: Str, options: Str = "") -> CommandResult {
-  scenarios.write_file("cut.txt", cut)
-  scenarios.write_file("sheet.txt", sheet)
-  run_command("todo cut.txt sheet.txt {options}")
 }
 
 test "todo orders what isn't done, from files or from standard input" with scenarios {
@@ -344,10 +227,6 @@ test "a mistake in a sheet exits with 1, and one in the timeline comes first" wi
   })
 }
 
-fn is_bad_command(run: CommandResult, message: Str) -> Bool {
-  run.exit_code == 2 and run.stdout == "" and run.stderr.contains(message)
-}
-
 test "--least is only for todo, and can't be above --spare" with scenarios {
   with_tool(() => {
     expect is_bad_command(run_todo(uneven_shots, "", "--spare 4 --least 5"), "--least is above")
@@ -397,8 +276,6 @@ test "--as-done prints nothing if there's no new work, and leaves the sheet alon
     expect scenarios.read_file("sheet.txt") == "done a 0-5000"
   })
 }
-
-const example_sheet: [u8] = embed "../examples/sheet.txt"
 
 test "the README's examples of todo" with scenarios {
   with_tool(() => {
@@ -739,47 +616,6 @@ test "a lost ruler is a mistake at the track name that then repeats" with scenar
   })
 }
 
-test "tracks don't clash if they have no names, or differ in capitals or in their ruler"
-    with scenarios {
-  cut = """
-    frame 0                   40                  80
-          [rain 1 transparent]
-                              [fog 11 transparent]
-    v1    [e 501             ]
-    V1    [a 1001            ][b 2001            ]
-    frame 80                  120                 160
-    V1    [c 3001            ][d 4001            ]
-
-    """
-  with_tool(() => {
-    expect run_command("list - --spare 0", input: cut) == prints("""
-      shot  status  count  frames
-      a     seen        0  none
-      a     needed      0  none
-      b     seen       40  2001-2040
-      b     needed     40  2001-2040
-      c     seen       40  3001-3040
-      c     needed     40  3001-3040
-      d     seen       40  4001-4040
-      d     needed     40  4001-4040
-      e     seen       40  501-540
-      e     needed     40  501-540
-      fog   seen       40  11-50
-      fog   needed     40  11-50
-      rain  seen       40  1-40
-      rain  needed     40  1-40
-
-      240 frames seen, 240 needed with 0 spare at each end.
-      """)
-  })
-}
-
-const two_shots = """
-  frame 0                   40                  80
-  V1    [a 1001            ][b 2001            ]
-
-  """
-
 test "--as-done first ends a last line that has no line break" with scenarios {
   sheet = each("done a 1001-1020\n# end", "done a 1001-1020")
   with_tool(() => {
@@ -801,10 +637,6 @@ test "however a sheet ends, --as-done's lines begin on a line of their own, with
     second = run_todo(two_shots, (sheet + first.stdout).trim_suffix("\n"), "--as-done")
     expect second.exit_code == 0 and second.stdout == ""
   })
-}
-
-fn unchecked_warning(shot: Str) -> Text {
-  "visframes: {shot} has no 'filmed' line, so its new work wasn't checked\n"
 }
 
 test "a misspelled filmed line leaves a warning that the shot wasn't checked" with scenarios {
@@ -850,8 +682,6 @@ test "shots are warned of in the report's order, and named as it names them" wit
   })
 }
 
-const one_shot = "frame 0                   40\nV1    [a 1001            ]\n"
-
 test "thousands separators in a done line are a mistake" with scenarios {
   message = "frames are written without separators, but ',001' looks like part of a larger number"
   with_tool(() => {
@@ -865,10 +695,6 @@ test "other padding is valid, and so is a list that only might have separators" 
     expect run_todo(one_shot, "done a 0981-0990,0991-1048,1,100", "--as-done") == CommandResult {}
   })
 }
-
-fn no_clips_warning(file: Str) -> Text { "visframes: {file} has no clips\n" }
-
-fn no_lines_warning(file: Str) -> Text { "visframes: {file} has no 'filmed' or 'done' lines\n" }
 
 test "an edit that's cut off after its ruler gets a warning" with scenarios {
   expected = prints("""
@@ -941,75 +767,12 @@ test "a run that fails prints no warning" with scenarios {
   })
 }
 
-test "a dissolve hides the track below, and the fades on either side of it don't" with scenarios {
-  cut = """
-    frame 0                             30
-    V2      [///a 1 ///b 101   //]
-    V1    [plate 1001                  ]
-
-    """
-  with_tool(() => {
-    scenarios.write_file("cut.txt", cut)
-    expect run_command("list cut.txt --spare 0") == prints("""
-      shot   status  count  frames
-      a      seen       11  1-11
-      a      needed     11  1-11
-      b      seen       14  101-114
-      b      needed     14  101-114
-      plate  seen       15  1001-1006,1022-1030
-      plate  needed     15  1001-1006,1022-1030
-
-      40 frames seen, 40 needed with 0 spare at each end.
-      """)
-  })
-}
-
-test "a ruler needn't be to scale, and an edit may carry on under another" with scenarios {
-  cut = """
-    frame 0           500         501            750
-    V1    [sh010 1001][flash 12  ][sh010 1502   ]
-
-    frame 750               774
-    V1    [sh030 3001 200% ]
-
-    """
-  with_tool(() => {
-    scenarios.write_file("cut.txt", cut)
-    expect run_command("list cut.txt") == prints("""
-      shot   status  count  frames
-      flash  seen        1  12
-      flash  needed     17  4-20
-      sh010  seen      749  1001-1500,1502-1750
-      sh010  needed    766  993-1758
-      sh030  seen       24  3001-3047x2
-      sh030  needed     63  2993-3055
-
-      774 frames seen, 846 needed with 8 spare at each end.
-      """)
-  })
-}
-
 test "an edge that isn't on an exact frame is a mistake" with scenarios {
   message = "this edge isn't on an exact frame, as the 20 columns from 0 to 25"
     + " don't each hold a whole number of frames"
   with_tool(() => {
     scenarios.write_file("cut.txt", "frame 0                   25\nV1    [a 1     ][b 1     ]\n")
     expect run_command("list cut.txt") == refuses(1, "cut.txt:2:16: {message}")
-  })
-}
-
-test "halves of a shot that trade places around another make no new work" with scenarios {
-  later = """
-    frame 500                 520                 560                 580
-    V2                        [b 2040 -100%      ]
-    V1    [a 1021            ]                    [a 1001            ]
-
-    """
-  with_tool(() => {
-    scenarios.write_file("old.txt", two_shots)
-    scenarios.write_file("new.txt", later)
-    expect run_command("compare old.txt new.txt")
-      == prints("No new work, and every frame is still needed.")
   })
 }
 

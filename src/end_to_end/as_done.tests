@@ -5,7 +5,7 @@ import ../main {
   Spare, example_earlier, is_bad_command, no_lines_warning, prints, run_todo, two_shots,
   unchecked_warning, uneven_shots, with_tool,
 }
-import ../model { Edit, printed }
+import ../model { Edit }
 import ../sheet_model { Ending, Plan }
 
 test "--as-done prints lines for the sheet, and unfilmed frames on standard error" with scenarios {

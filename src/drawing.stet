@@ -1,11 +1,11 @@
 // Reads a timeline from the text that it's drawn in.
-import unicode
 import ./bars
 import ./notation
 import ./ruler { Ruler, is_ticks }
 import ./sections { is_joined, joining_keeps_sections_apart }
+import ./syntax { BadText }
 import ./timeline { Timeline, Track, shows }
-import ./tokens { BadText, Mistake, Token }
+import ./tokens { Mistake, Token }
 
 type Reader {
   ruler: Ruler? = none,
@@ -19,7 +19,7 @@ type Reader {
 
 pub fn read(text: Str) -> Timeline {
   var reader = Reader {}
-  tokens.each_line(text, (_, line) => reader.read_line(line))
+  syntax.each_line(text, (_, line) => reader.read_line(line))
 
   // An empty file mustn't pass for an edit that has dropped every shot.
   if reader.ruler is none { fail BadText { line: 1, column: 1, message: no_ruler } }
@@ -76,7 +76,7 @@ fn Reader.start_section(edit self, take ruler: Ruler) {
 
 // If a ruler's line is lost, a repeated name may be the only sign that a new section has begun.
 fn Reader.add_name(edit self, word: Token) {
-  name = unicode.nfc(word.text)  // As with a shot, both ways of typing an accent are one name.
+  name = syntax.read_name(word)
   if @names.has(name) {
     fail word.mistake(
       "there's already a track named '{name}' under this ruler, so a ruler may be missing"

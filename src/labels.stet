@@ -1,7 +1,7 @@
 // Reads a clip's label: SHOT FRAME, and then a speed or `transparent` or both.
 import unicode
 import ./clips { Clip, Frame, Speed, max_speed, normal_speed }
-import ./ruler
+import ./syntax { read_frame, read_name }
 import ./tokens { Token }
 
 // Its smallest step is a millionth of normal speed, so its units are a Speed's.
@@ -53,8 +53,7 @@ pub fn read_clip(edge: Token, words: [Token], start: Frame, end: Frame) -> Clip 
   [name, source, ..] =
     words else fail edge.mistake("a clip needs a shot and a source frame, as in [sh010 1001]")
 
-  // An accent can be typed in two ways that look alike, and both have to name the same shot.
-  var clip = Clip { shot: unicode.nfc(name.text), start, end, source: ruler.read_frame(source) }
+  var clip = Clip { shot: read_name(name), start, end, source: read_frame(source) }
   var has_speed = false
   for at, word in words[2..] {
     invariant has_speed == any done in 2..at + 2 { words[done].text != "transparent" }

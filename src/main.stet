@@ -7,7 +7,7 @@ import ./commands { Input, Outcome }
 import ./drawing
 import ./sheets
 import ./stretches { Stretch }
-import ./tokens { BadText }
+import ./syntax { BadText }
 
 // Works out which source frames of an edit reach the screen.
 data Options {

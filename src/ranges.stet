@@ -1,7 +1,7 @@
 // Reads frames as a report writes them: 1-5,9,20-26x2.
 import ./clips { Frame, max_frame }
 import ./frames { Span, covers }
-import ./ruler { read_frame }
+import ./syntax { read_frame }
 import ./tokens { Token }
 
 type Step = Int where 1 <= it <= max_frame

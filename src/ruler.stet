@@ -1,5 +1,6 @@
 // The frame ruler, which says what frame each column of a drawing begins at.
-import ./clips { Frame, max_frame }
+import ./clips { Frame }
+import ./syntax { read_frame }
 import ./tokens { Mistake, Token }
 
 // The column that a number's first digit is in begins at that frame.
@@ -14,14 +15,6 @@ pub spec fn rises(marks: [Mark]) -> Bool {
       marks[earlier].column < marks[later].column and marks[earlier].frame < marks[later].frame
     }
   }
-}
-
-pub fn read_frame(token: Token) -> Frame {
-  if token.text.parse_digits(10) is some(number) and Frame.of(number) is some(frame) {
-    return frame
-  }
-
-  fail token.mistake("expected a frame from 0 to {max_frame}, but found '{token.text}'")
 }
 
 // There are two or more numbers. Each is a frame, and is higher than the one before it.

@@ -4,7 +4,8 @@ import ./clips { max_frame }
 import ./frames { FrameSet, Span }
 import ./ranges { Range }
 import ./shots { ShotFrames, lists }
-import ./tokens { BadText, Token }
+import ./syntax { BadText }
+import ./tokens { Mistake, Token, is_word_char }
 
 pub type Sheet {
   pub readonly filmed: Map<Text, Range>,
@@ -34,9 +35,20 @@ type Reader { filmed: Map<Text, Range> = Map(), done: List<Done> = [] }
 
 pub fn read(text: Str) -> Sheet {
   var reader = Reader {}
-  tokens.each_line(text, (number, line) => reader.read_line(number, tokens.split_words(line)))
+  syntax.each_line(text, (number, line) => reader.read_line(number, split_words(line)))
   ends_mid_line = not text.is_empty() and not text.ends_with("\n")
   Sheet { ..Sheet.of(reader.filmed, reader.done), ends_mid_line }
+}
+
+// A sheet has no bars, so its lines have nothing but words and spaces.
+fn split_words(line: Str) -> List<Token> {
+  words = tokens.split(line)
+  (before, rest) = unicode.split_prefix_where(line, char => char == ' ' or is_word_char(char))
+  if rest.is_empty() { return words }
+  fail Mistake {
+    column: unicode.display_width(before),
+    message: "a word can't hold a bracket, a slash or '='",
+  }
 }
 
 fn Reader.read_line(edit self, line: Int, words: [Token]) {
@@ -51,7 +63,7 @@ fn Reader.read_line(edit self, line: Int, words: [Token]) {
     fail extra.mistake("expected the line to end after its frames, but found '{extra.text}'")
   }
 
-  shot = unicode.nfc(name.text)  // As in a label, both ways of typing an accent name one shot.
+  shot = syntax.read_name(name)
   if heading.text == "done" {
     for range in ranges.read_list(listed) { @done.push(Done { line, shot, range }) }
     return

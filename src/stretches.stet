@@ -21,7 +21,10 @@ pub Stretch is FromText {
   misfit = "must be one frame or a forward range such as 1200-2399, from 0 to 999999999"
 
   fn read(text: Str) -> Stretch? {
-    range = ranges.read_plain(Token { column: 0, kind: :word, text }) catch _ { return none }
+    // The argument is read as the only word on a line. Its column is never shown, since `misfit` is
+    // printed in place of any mistake.
+    word = Token { column: 0, kind: :word, text }
+    range = ranges.read_plain(word) catch _ { return none }
     Stretch { first: range.first, last: range.last }
   }
 }

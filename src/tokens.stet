@@ -1,4 +1,4 @@
-// Splits a line of a drawing into brackets, slashes and words, and says which column each is in.
+// Splits one line into brackets, slashes and words, and says which column each is in.
 import unicode
 
 // Columns count from 0, and go by a character's width on screen, since that's what the person who
@@ -8,9 +8,6 @@ pub type Kind = open | close | slashes | word
 
 // Something wrong in a line.
 pub data Mistake { column: Int, message: Text }
-
-// Lines and columns count from 1 here, as they do in an editor.
-pub data BadText { line: Int, column: Int, message: Text }
 
 pub fn Token.mistake(self, message: Str) -> Mistake { Mistake { column: @column, message } }
 
@@ -58,42 +55,6 @@ pub fn split(line: Str) -> List<Token> {
   tokens
 }
 
-// Splits a line that has no bars, and so nothing but words and spaces.
-pub fn split_words(line: Str) -> List<Token> {
-  words = split(line)
-  (before, rest) = unicode.split_prefix_where(line, char => char == ' ' or kind_of(char) == :word)
-  if rest.is_empty() { return words }
-  fail Mistake {
-    column: unicode.display_width(before),
-    message: "a word can't hold a bracket, a slash or '='",
-  }
-}
-
-// Passes on each line that isn't blank or a comment, with its number, and says where a mistake is.
-pub fn each_line(text: Str, handle: fn(Int, Str) fails Mistake) {
-  for index, line in text.lines() {
-    if line.is_blank() { continue }
-    {
-      if line.trim().starts_with("#") { check_comment(line) } else { handle(index + 1, line) }
-    } catch e {
-      fail BadText { line: index + 1, column: e.column + 1, message: e.message }
-    }
-  }
-}
-
-// A comment may hold anything but what looks like another line, which would be skipped with it.
-fn check_comment(line: Str) {
-  (_, rest) = unicode.split_prefix_where(line.trim_start(), char => not is_line_break(char))
-  if rest.is_blank() { return }
-  code = code_of(rest.char_list()[0])
-  fail Mistake {
-    column: unicode.display_width(line[..line.size - rest.size]),
-    message: "some screens start a new line at {code}, so end lines with LF or CR LF",
-  }
-}
-
-fn is_line_break(char: Char) -> Bool { char is '\n'..='\r' | '\u{85}' | '\u{2028}' | '\u{2029}' }
-
 // Spaces and equals signs only fill out a bar.
 table kind_of(char: Char) -> Kind? {
   ' ' or '='  => none
@@ -102,6 +63,8 @@ table kind_of(char: Char) -> Kind? {
   '/' or '\\' => :slashes
   else        => :word
 }
+
+pub fn is_word_char(char: Char) -> Bool { kind_of(char) == :word }
 
 // Such a character could shift the columns, or make two shots of what looks like one name.
 fn is_invisible(char: Char) -> Bool {
@@ -123,4 +86,4 @@ fn describe(char: Char) -> Text {
   "the invisible character {code_of(char)}"
 }
 
-fn code_of(char: Char) -> Text { "U+{Int(char).hex(4).upper_ascii()}" }
+pub fn code_of(char: Char) -> Text { "U+{Int(char).hex(4).upper_ascii()}" }

@@ -43,12 +43,12 @@ pub data Bar { gap: Few, first: Piece, rest: Short<Piece>, fade_out: Few }
 
 // The columns from one number on a ruler to the next. They're drawn to scale, unless they have a
 // `length` in frames and no edge falls among them.
-data Stretch { extra: Few, ends_at_edge: Bool, frames_per_column: Scale, length: Length? }
+data Segment { extra: Few, ends_at_edge: Bool, frames_per_column: Scale, length: Length? }
 
-// A ruler and the tracks under it. The ruler's stretches are used in turn, over and over.
+// A ruler and the tracks under it. The ruler's segments are used in turn, over and over.
 pub data Section {
   gap: Few,
-  stretches: [Stretch; 3],
+  segments: [Segment; 3],
   has_ticks: Bool,
   tracks: Short<Short<Bar>>,
   names: [Few; 3],
@@ -110,17 +110,17 @@ fn Line.has_edge(self, column: Int) -> Bool {
 }
 
 // A section as it's drawn. `times` has the frame that each column begins at, and one for the end.
-data Sheet { numbers: Text, ticks: Text, lines: List<Line>, times: List<Int> }
+data DrawnSection { numbers: Text, ticks: Text, lines: List<Line>, times: List<Int> }
 
-fn Section.sheet(self, start: Int) -> Sheet {
+fn Section.draw(self, start: Int) -> DrawnSection {
   lines = @tracks.map(bars => line_of(bars))
   width = lines.map(line => line.text.size).max() else 0
   var numbers = "", ticks = "", times: List<Int> = [start], turn = 0
   while numbers.size < max(width, 1) {
-    stretch = @stretches[turn % 3]
+    segment = @segments[turn % 3]
     left = numbers.size
-    var right = left + 7 + stretch.extra
-    while stretch.ends_at_edge and right < width and not lines.any(line => line.has_edge(right)) {
+    var right = left + 7 + segment.extra
+    while segment.ends_at_edge and right < width and not lines.any(line => line.has_edge(right)) {
       right += 1
     }
 
@@ -130,9 +130,9 @@ fn Section.sheet(self, start: Int) -> Sheet {
     for column in left + 1..=right {
       // Columns that all hold the same clips can leave all their frames to the first.
       times.push(
-        times[left] + match stretch.length {
+        times[left] + match segment.length {
           some(length) if not has_edge => length
-          else => (column - left) * stretch.frames_per_column
+          else => (column - left) * segment.frames_per_column
         }
       )
     }
@@ -140,7 +140,7 @@ fn Section.sheet(self, start: Int) -> Sheet {
     turn += 1
   }
 
-  Sheet { numbers: "{numbers}{times[numbers.size]}", ticks: "{ticks}|", lines, times }
+  DrawnSection { numbers: "{numbers}{times[numbers.size]}", ticks: "{ticks}|", lines, times }
 }
 
 // Returns "" for a track with no name, which is also what a name that's taken gives way to.
@@ -150,24 +150,24 @@ fn Section.track_name(self, level: Int) -> Text {
 
 fn Edit.sections(self) -> List<Section> { [@first] + @rest }
 
-fn Edit.sheets(self) -> List<Sheet> {
-  var sheets = List<Sheet>(), time = @start * 1001
+fn Edit.drawn_sections(self) -> List<DrawnSection> {
+  var all = List<DrawnSection>(), time = @start * 1001
   for section in @sections() {
-    sheet = section.sheet(time + section.gap)
-    time = sheet.times[sheet.times.size - 1]
-    sheets.push(sheet)
+    drawn = section.draw(time + section.gap)
+    time = drawn.times[drawn.times.size - 1]
+    all.push(drawn)
   }
 
-  sheets
+  all
 }
 
 pub fn Edit.drawing(self) -> Text {
   var lines = List<Text>()
   sections = @sections()
-  for at, sheet in @sheets() {
-    lines.push("frame {sheet.numbers}")
-    if sections[at].has_ticks { lines.push("      {sheet.ticks}") }
-    for level, line in sheet.lines {
+  for at, drawn in @drawn_sections() {
+    lines.push("frame {drawn.numbers}")
+    if sections[at].has_ticks { lines.push("      {drawn.ticks}") }
+    for level, line in drawn.lines {
       track = sections[at].track_name(level).pad_end(6) + line.text
       if not track.is_blank() { lines.push(track) }  // A track needs a name or a bar.
     }
@@ -179,21 +179,21 @@ pub fn Edit.drawing(self) -> Text {
 pub type Frames = Set<(Shot, Int)>
 
 // The frames of the timeline that a report covers, with both ends included.
-pub data Window { first: Int, last: Int }
+pub data Stretch { first: Int, last: Int }
 
-pub const all_time = Window { first: 0, last: 999_999_999 }
+pub const all_time = Stretch { first: 0, last: 999_999_999 }
 
-fn Window.has(self, time: Int) -> Bool { @first <= time <= @last }
+fn Stretch.has(self, time: Int) -> Bool { @first <= time <= @last }
 
-pub fn Window.option(self) -> Text { "--during {@first}-{@last}" }
+pub fn Stretch.option(self) -> Text { "--during {@first}-{@last}" }
 
 type Pick = Int where 0 <= it <= 59
 type Nudge = Int where -6 <= it <= 6
 
-// A frame at or near an edge of a clip or a ruler, since that's where a window could go wrong.
+// A frame at or near an edge of a clip or a ruler, since that's where a stretch could go wrong.
 pub data Spot { edge: Pick, nudge: Nudge }
 
-fn Sheet.edges(self) -> List<Int> {
+fn DrawnSection.edges(self) -> List<Int> {
   columns = List.filled_by(@times.size, column => column).filter(column => {
     column == 0 or column == @times.size - 1 or @lines.any(line => line.has_edge(column))
   })
@@ -202,36 +202,36 @@ fn Sheet.edges(self) -> List<Int> {
 }
 
 fn edges_of(edits: [Edit]) -> List<Int> {
-  edits.flat_map(cut => cut.sheets()).flat_map(sheet => sheet.edges())
+  edits.flat_map(cut => cut.drawn_sections()).flat_map(drawn => drawn.edges())
 }
 
-pub fn window_between(edits: [Edit], spots: (Spot, Spot)) -> Window {
+pub fn stretch_between(edits: [Edit], spots: (Spot, Spot)) -> Stretch {
   edges = edges_of(edits)
   ends = [spots.0, spots.1].map(spot => max(edges[spot.edge % edges.size] + spot.nudge, 0)).sorted()
-  Window { first: ends[0], last: ends[1] }
+  Stretch { first: ends[0], last: ends[1] }
 }
 
-// Returns the shortest window that takes in every ruler of the edits.
-pub fn window_around(edits: [Edit]) -> Window {
+// Returns the shortest stretch that takes in every ruler of the edits.
+pub fn stretch_around(edits: [Edit]) -> Stretch {
   edges = edges_of(edits).sorted()
-  Window { first: edges[0], last: edges[edges.size - 1] - 1 }
+  Stretch { first: edges[0], last: edges[edges.size - 1] - 1 }
 }
 
 // Each section is played by itself, since no track hides one that's under another ruler.
-pub fn Edit.seen(self, window: Window = all_time) -> Frames {
+pub fn Edit.seen(self, stretch: Stretch = all_time) -> Frames {
   var seen = Frames()
-  for sheet in @sheets() { seen.add_all(sheet.seen(window)) }
+  for drawn in @drawn_sections() { seen.add_all(drawn.seen(stretch)) }
   seen
 }
 
-fn Sheet.seen(self, window: Window) -> Frames {
+fn DrawnSection.seen(self, stretch: Stretch) -> Frames {
   var seen = Frames(), covered = Set<Int>()
   for line in @lines {
     for column, cells in line.columns {
       if covered.has(column) { continue }
       for cell in cells {
         for time in @times[column]..@times[column + 1] {
-          if not window.has(time) { continue }
+          if not stretch.has(time) { continue }
           seen.add((cell.piece.shot, cell.piece.frame_after(time - @times[cell.first_column])))
         }
       }
@@ -244,9 +244,9 @@ fn Sheet.seen(self, window: Window) -> Frames {
   seen
 }
 
-pub fn Edit.needed(self, spare: Int, window: Window = all_time) -> Frames {
+pub fn Edit.needed(self, spare: Int, stretch: Stretch = all_time) -> Frames {
   var needed = Frames()
-  for (shot, frame) in @seen(window) {
+  for (shot, frame) in @seen(stretch) {
     for near in frame - spare..=frame + spare {
       if near >= 0 { needed.add((shot, near)) }
     }
@@ -255,20 +255,20 @@ pub fn Edit.needed(self, spare: Int, window: Window = all_time) -> Frames {
   needed
 }
 
-// Returns the shots that are drawn in the window, whether they're seen or not.
-pub fn Edit.shots(self, window: Window = all_time) -> List<Shot> {
-  var drawn = Set<Shot>()
-  for sheet in @sheets() {
-    for line in sheet.lines {
+// Returns the shots that are drawn in the stretch, whether they're seen or not.
+pub fn Edit.shots(self, stretch: Stretch = all_time) -> List<Shot> {
+  var shots = Set<Shot>()
+  for drawn in @drawn_sections() {
+    for line in drawn.lines {
       for column, cells in line.columns {
-        if any time in sheet.times[column]..sheet.times[column + 1] { window.has(time) } {
-          for cell in cells { drawn.add(cell.piece.shot) }
+        if any time in drawn.times[column]..drawn.times[column + 1] { stretch.has(time) } {
+          for cell in cells { shots.add(cell.piece.shot) }
         }
       }
     }
   }
 
-  Shot.all.filter(shot => drawn.has(shot))
+  Shot.all.filter(shot => shots.has(shot))
 }
 
 // Returns what every command has to say of the edit when it's in that file, which is usually "".

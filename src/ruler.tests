@@ -3,13 +3,13 @@ fn ruler(line: Str) -> Ruler {
   Ruler.read(words[0], words[1..])
 }
 
-test "each stretch of a ruler has its own scale" {
+test "each segment of a ruler has its own scale" {
   drawn = ruler("frame 100  105  125")
   expect [6, 7, 11, 12, 15, 16].map(column => drawn.frame_at(column))
     == [100, 101, 105, 109, 121, 125]
 }
 
-test "where a stretch isn't to scale, only its ends have a frame" {
+test "where a segment isn't to scale, only its ends have a frame" {
   drawn = ruler("frame 0   6")
   expect drawn.frame_at(6) == 0 and drawn.frame_at(10) == 6
   expect drawn.frame_at(each(7..10)) fails Mistake { .. }

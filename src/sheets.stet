@@ -27,7 +27,7 @@ pub spec fn is_filmed(filmed: Map<Text, Range>, shot: Text, frame: Int) -> Bool 
 // One range of a `done` line.
 data Done { line: Int, shot: Text, range: Range }
 
-spec fn names(done: [Done], shot: Text, frame: Int) -> Bool {
+spec fn is_marked_done(done: [Done], shot: Text, frame: Int) -> Bool {
   any entry in done { entry.shot == shot and entry.range.has(frame) }
 }
 
@@ -82,8 +82,9 @@ fn Sheet.of(take filmed: Map<Text, Range>, done: [Done]) -> Sheet {
   }
 
   claim if succeeds {
-    result.filmed == old filmed
-      and every shot: Text, frame: Int { result.done.has(shot, frame) == names(done, shot, frame) }
+    result.filmed == old filmed and every shot: Text, frame: Int {
+      result.done.has(shot, frame) == is_marked_done(done, shot, frame)
+    }
   }
 
   for entry in done { entry.check_filmed(filmed_span(filmed, entry.shot)) }
@@ -91,7 +92,7 @@ fn Sheet.of(take filmed: Map<Text, Range>, done: [Done]) -> Sheet {
   var spans = Map<Text, List<Span>>()
   for at, entry in done {
     invariant every shot: Text, frame: Int {
-      lists(spans, shot, frame) == names(done[..at], shot, frame)
+      lists(spans, shot, frame) == is_marked_done(done[..at], shot, frame)
     }
 
     spans.get_or_insert(entry.shot, []).append(entry.range.spans())

@@ -1,7 +1,7 @@
 // Tests of `compare`, of whole edits.
 import server/scenarios { CommandResult, run_command }
 import ../main { Spare, prints, two_shots, with_tool }
-import ../model { Edit, Window, last_line, printed, row_names }
+import ../model { Edit, Stretch, last_line, printed, row_names }
 
 test "compare lists new work and frames that are no longer needed" with scenarios {
   later = """
@@ -75,18 +75,18 @@ test "halves of a shot that trade places around another make no new work" with s
   })
 }
 
-pub fn check_compare(earlier: Edit, later: Edit, spare: Spare, during: Window?) {
+pub fn check_compare(earlier: Edit, later: Edit, spare: Spare, during: Stretch?) {
   scenarios.write_file("earlier", earlier.drawing())
   options = "-s {spare} {during?.option() else ""}"
   run = run_command("compare earlier - {options}", input: later.drawing())
   expect run.exit_code == 0
   expect run.stderr == earlier.file_warning("earlier") + later.file_warning("-")
-  window = during else model.all_time
+  stretch = during else model.all_time
   had = earlier.needed(spare)
   change = model.Change {
-    new: later.needed(spare, window).difference(had),
-    new_and_seen: later.seen(window).difference(had),
-    unneeded: earlier.needed(spare, window).difference(later.needed(spare)),
+    new: later.needed(spare, stretch).difference(had),
+    new_and_seen: later.seen(stretch).difference(had),
+    unneeded: earlier.needed(spare, stretch).difference(later.needed(spare)),
   }
 
   expect printed(run.stdout, "new") == change.new

@@ -179,7 +179,7 @@ test "--during isn't for todo" with scenarios {
 
 test "list --during agrees with playing the stretch" (cut: Edit, spare: Spare, spots: (Spot, Spot))
     with scenarios {
-  with_tool(() => check_list(cut, spare, model.window_between([cut], spots)))
+  with_tool(() => check_list(cut, spare, model.stretch_between([cut], spots)))
 }
 
 test "compare --during agrees with playing both edits" (
@@ -188,8 +188,8 @@ test "compare --during agrees with playing both edits" (
   spare: Spare,
   spots: (Spot, Spot),
 ) with scenarios {
-  window = model.window_between([earlier, later], spots)
-  with_tool(() => check_compare(earlier, later, spare, window))
+  stretch = model.stretch_between([earlier, later], spots)
+  with_tool(() => check_compare(earlier, later, spare, stretch))
 }
 
 test "moving a whole section changes nothing in any stretch" (
@@ -199,7 +199,7 @@ test "moving a whole section changes nothing in any stretch" (
 ) with scenarios {
   sections = cut.rest + [cut.first]
   moved = Edit { start: cut.start, first: sections[0], rest: sections[1..] }
-  options = "-s {spare} {model.window_between([cut], spots).option()}"
+  options = "-s {spare} {model.stretch_between([cut], spots).option()}"
   with_tool(() => {
     scenarios.write_file("earlier", cut.drawing())
     expect run_command("compare earlier - {options}", input: moved.drawing())
@@ -215,7 +215,7 @@ fn listed_during(cut: Edit, first: Int, last: Int) -> model.Frames {
 
 test "two stretches that meet lose nothing" (cut: Edit, spots: (Spot, Spot), length: Spare)
     with scenarios {
-  left = model.window_between([cut], spots)
+  left = model.stretch_between([cut], spots)
   last = left.last + 1 + length * length
   with_tool(() => {
     expect listed_during(cut, left.first, left.last).union(listed_during(cut, left.last + 1, last))
@@ -234,8 +234,8 @@ test "a stretch that takes in every edit changes no report" (
     for command in ["list later -s {spare}", "compare earlier later -s {spare}"] {
       whole = run_command(command)
       expect whole.exit_code == 0
-      for window in [model.window_around([earlier, later]), model.all_time] {
-        expect run_command("{command} {window.option()}") == whole
+      for stretch in [model.stretch_around([earlier, later]), model.all_time] {
+        expect run_command("{command} {stretch.option()}") == whole
       }
     }
   })

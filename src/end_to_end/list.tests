@@ -1,7 +1,7 @@
 // Tests of `list`, of whole edits.
 import server/scenarios { run_command }
 import ../main { Spare, prints, stacked_edit, with_tool }
-import ../model { Edit, Window, last_line, printed, row_names }
+import ../model { Edit, Stretch, last_line, printed, row_names }
 
 test "list prints each shot's frames, from a file or from standard input" with scenarios {
   with_tool(() => {
@@ -112,16 +112,16 @@ test "tracks don't clash if they have no names, or differ in capitals or in thei
   })
 }
 
-pub fn check_list(cut: Edit, spare: Spare, during: Window?) {
+pub fn check_list(cut: Edit, spare: Spare, during: Stretch?) {
   run = run_command("list - -s {spare} {during?.option() else ""}", input: cut.drawing())
   expect run.exit_code == 0 and run.stderr == cut.file_warning("-")
-  window = during else model.all_time
-  seen = cut.seen(window)
-  needed = cut.needed(spare, window)
+  stretch = during else model.all_time
+  seen = cut.seen(stretch)
+  needed = cut.needed(spare, stretch)
   expect printed(run.stdout, "seen") == seen
   expect printed(run.stdout, "needed") == needed
   expect row_names(run.stdout)
-    == cut.shots(window).flat_map(shot => ["{shot.name} seen", "{shot.name} needed"])
+    == cut.shots(stretch).flat_map(shot => ["{shot.name} seen", "{shot.name} needed"])
   expect last_line(run.stdout) == model.list_totals(seen, needed, spare)
 }
 

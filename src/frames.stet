@@ -28,6 +28,14 @@ pub type FrameSet { pub readonly runs: List<Span> = [] }
 
 pub spec fn FrameSet.has(self, frame: Int) -> Bool { covers(@runs, frame) }
 
+pub fn FrameSet.is_empty(self) -> Bool {
+  claim result == every frame: Int { not @has(frame) }
+
+  // A set that has a run has that run's first frame.
+  prove if @runs.first() is some(run) { @has(run.start) }
+  @runs.is_empty()
+}
+
 // The spans may be empty, overlap and come in any order.
 pub fn FrameSet.of(spans: [Span]) -> FrameSet {
   claim every frame: Int { result.has(frame) == covers(spans, frame) }

@@ -18,19 +18,20 @@ pub fn listing(seen: ShotFrames, spare: Size) -> Text {
   "{table_of(rows)}\n{totals} with {spare} spare at each end.\n"
 }
 
-pub fn comparison(changes: Changes) -> Text { work_table(changes, ShotFrames { by_shot: Map() }) }
+pub fn comparison(changes: Changes) -> Text { work_table(change_rows(changes), changes) }
 
 pub fn work_order(order: Order) -> Text {
-  work = work_table(order.changes, order.unfilmed)
+  rows = change_rows(order.changes) + status_rows("unfilmed", order.unfilmed)
+  work = work_table(rows, order.changes)
   if order.has_unfilmed_frames() { "{work}{unfilmed_line(order)}\n" } else { work }
 }
 
 // Writes what to add to the end of the sheet once the new work is finished.
 pub fn done_lines(order: Order, sheet: Sheet) -> Text {
   var lines = ""
-  for shot in order.changes.new_work.names() {
-    set = order.changes.new_work.by_shot[shot]
-    if not set.runs.is_empty() { lines.add("done {shot} {frame_list(set)}\n") }
+  work = order.changes.new_work
+  for shot in work.names_with_frames() {
+    lines.add("done {shot} {frame_list(work.by_shot[shot])}\n")
   }
 
   if sheet.ends_mid_line and not lines.is_empty() { "\n{lines}" } else { lines }
@@ -40,26 +41,24 @@ pub fn unfilmed_line(order: Order) -> Text {
   "{order.unfilmed.count().with_noun("frame")} seen but never filmed."
 }
 
-// Only a status that has frames gets a row.
-fn work_table(changes: Changes, unfilmed: ShotFrames) -> Text {
-  var rows = List<List<Text>>()
-  add_rows(edit rows, "new", changes.new_work)
-  add_rows(edit rows, "new+seen", changes.new_and_seen)
-  add_rows(edit rows, "unneeded", changes.unneeded)
-  add_rows(edit rows, "unfilmed", unfilmed)
+fn change_rows(changes: Changes) -> List<List<Text>> {
+  status_rows("new", changes.new_work)
+    + status_rows("new+seen", changes.new_and_seen)
+    + status_rows("unneeded", changes.unneeded)
+}
+
+fn status_rows(status: Str, shots: ShotFrames) -> List<List<Text>> {
+  shots.map_with_frames((shot, set) => row(shot, status, set))
+}
+
+fn work_table(take rows: List<List<Text>>, changes: Changes) -> Text {
   if rows.is_empty() { return "No new work, and every frame is still needed.\n" }
 
-  rows.sort_by(cells => cells[0][..])  // It's stable, so a shot's rows stay in the order above.
+  rows.sort_by(cells => cells[0][..])  // It's stable, so a shot's rows keep their order.
   new_work = changes.new_work.count().with_noun("frame")
   seen = changes.new_and_seen.count().with_commas()
   unneeded = changes.unneeded.count().with_commas()
   "{table_of(rows)}\n{new_work} of new work ({seen} seen), {unneeded} no longer needed.\n"
-}
-
-fn add_rows(edit rows: List<List<Text>>, status: Str, shots: ShotFrames) {
-  for shot, set in shots.by_shot {
-    if not set.runs.is_empty() { rows.push(row(shot, status, set)) }
-  }
 }
 
 fn row(shot: Str, status: Str, set: FrameSet) -> List<Text> {
@@ -74,7 +73,7 @@ fn table_of(rows: [List<Text>]) -> Text {
 
 // Writes frames as render tools do, with both ends included: 1-5,9,20-26x2.
 fn frame_list(set: FrameSet) -> Text {
-  if set.runs.is_empty() { return "none" }
+  if set.is_empty() { return "none" }
 
   var text = "", at = 0
   while set.runs.get(at) is some(run) {

@@ -137,15 +137,7 @@ pub fn Sheet.unchecked_shots(self, work: ShotFrames) -> List<Text> {
   }
 
   if @filmed.is_empty() { return [] }
-
-  // A set that has a run has that run's first frame.
-  prove every shot: Text {
-    if work.by_shot.get(shot) is some(set) and set.runs.size > 0 {
-      work.has(shot, set.runs[0].start)
-    }
-  }
-
-  work.names().filter(shot => not @filmed.has(shot) and not work.by_shot[shot].runs.is_empty())
+  work.names_with_frames().filter(shot => not @filmed.has(shot))
 }
 
 // With no `filmed` line, it's every frame that a sheet can name. Work on a later one could never be

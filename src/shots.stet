@@ -1,6 +1,9 @@
 // A set of source frames for each shot.
 import ./frames { FrameSet, Span, are_between, count_between, covers }
 
+// A shot's set may be empty. That's how `list` knows of a shot that's drawn but wholly hidden. The
+// methods that add or take away frames keep each shot too, even if it's left with none. To pass
+// over such shots, use `map_with_frames` or `names_with_frames`.
 pub data ShotFrames { by_shot: Map<Text, FrameSet> }
 
 pub spec fn ShotFrames.has(self, shot: Text, frame: Int) -> Bool {
@@ -24,6 +27,19 @@ pub fn ShotFrames.of(spans: Map<Text, List<Span>>) -> ShotFrames {
 }
 
 pub fn ShotFrames.names(self) -> List<Text> { @by_shot.keys().sorted() }
+
+// The shots aren't sorted, which saves time for a caller that sorts what it makes of them.
+pub fn ShotFrames.map_with_frames<T: Owned>(self, make: fn(Str, FrameSet) -> T) -> List<T> {
+  @by_shot.filter_map((shot, set) => if set.is_empty() { none } else { make(shot, set) })
+}
+
+pub fn ShotFrames.names_with_frames(self) -> List<Text> {
+  claim every shot: Text {
+    result.has(shot) == any frame: Int { @has(shot, frame) }
+  }
+
+  @map_with_frames((shot, _) => copy shot).sorted()
+}
 
 pub fn ShotFrames.count(self) -> Int {
   claim every start: Int, end: Int {
@@ -72,5 +88,7 @@ pub fn ShotFrames.within(self, other: ShotFrames) -> ShotFrames {
     }
   }
 
-  @without(@without(other))
+  // Taking away the frames that `other` lacks leaves those that both have.
+  only_here = @without(other)
+  @without(only_here)
 }

@@ -2,6 +2,7 @@ import unicode
 import ./model { Edit }
 import ./reference { Drawn, Reading }
 import ./report
+import ./runs { runs_by_shot, runs_of }
 
 // Lists each clip's shot and the times of its first and last frames, a track at a time.
 fn outline(text: Str) -> Text {
@@ -65,8 +66,8 @@ test "every track of a tall stack is read, and hidden by all those above it" {
   seen = read(text).seen()
   expect seen.names().size == height
   for level in 1..=height {
-    expect seen.by_shot["s{level}"].runs.map(run => (run.start, run.end))
-      == [(if level == 1 { 0 } else { level + 9 }, level + 10)]
+    first = if level == 1 { 0 } else { level + 9 }
+    expect runs_of(seen.by_shot["s{level}"]) == "{first}-{level + 9}"
   }
 }
 
@@ -175,29 +176,24 @@ test "a drawing begins with a ruler" {
   expect read(each("", "# nothing", "V1 [a 1]\nframe 0 1")) fails BadText { line: 1, column: 1, .. }
 }
 
-// Returns the frames seen of each shot, when this track is drawn above 30 frames of another.
-fn seen_over_plate(track: Str) -> Text {
-  seen = read(
-    "frame 0                             30\n{track}\nV1    [plate 0                     ]"
-  ).seen()
-  seen.names()
-    .map(shot => {
-      runs = seen.by_shot[shot].runs.map(run => "{run.start}-{run.end - 1}")
-      "{shot} {runs.join(",")}"
-    })
-    .join("; ")
+// Draws this track above 30 frames of another.
+fn over_plate(track: Str) -> Timeline {
+  read("frame 0                             30\n{track}\nV1    [plate 0                     ]")
 }
 
 test "both shots are seen throughout a dissolve, and together hide what's below" {
-  expect seen_over_plate("V2    [a 0   ////b 0  //c 0  ]") == "a 0-10; b 0-10; c 0-7; plate 24-29"
+  seen = over_plate("V2    [a 0   ////b 0  //c 0  ]").seen()
+  expect runs_by_shot(seen) == "a 0-10; b 0-10; c 0-7; plate 24-29"
 }
 
 test "the track below is seen throughout a fade" {
-  expect seen_over_plate(`V2      [///a 0      \\]`) == "a 0-15; plate 0-5,15-29"
+  seen = over_plate(`V2      [///a 0      \\]`).seen()
+  expect runs_by_shot(seen) == "a 0-15; plate 0-5,15-29"
 }
 
 test "the track below is seen throughout a dissolve to a transparent clip" {
-  expect seen_over_plate("V2    [a 0 ///b 0 transparent]") == "a 0-7; b 0-18; plate 5-29"
+  seen = over_plate("V2    [a 0 ///b 0 transparent]").seen()
+  expect runs_by_shot(seen) == "a 0-7; b 0-18; plate 5-29"
 }
 
 test "an opaque clip above hides both shots of a dissolve" {
@@ -207,8 +203,8 @@ test "an opaque clip above hides both shots of a dissolve" {
     V1    [a 0    ////b 0    ]
     """)
     .seen()
-  expect seen.by_shot["a"].runs.map(run => (run.start, run.end)) == [(0, 6)]
-  expect seen.by_shot["b"].runs.map(run => (run.start, run.end)) == [(6, 12)]
+  expect runs_of(seen.by_shot["a"]) == "0-5"
+  expect runs_of(seen.by_shot["b"]) == "6-11"
 }
 
 test "a clip that plays back past frame 0 is refused, even where it's hidden" {
@@ -243,7 +239,7 @@ test "straight cuts never drop or double a frame, at any scale" (
   // Each clip carries on from the last, so the shot plays through once.
   timeline = read("{numbers}{time}\n{bars}")
   expect timeline.tracks[0].clips.sum(clip => clip.end - clip.start) == time
-  expect timeline.seen().by_shot["a"].runs.map(run => (run.start, run.end)) == [(0, time)]
+  expect runs_of(timeline.seen().by_shot["a"]) == "0-{time - 1}"
 }
 
 table Damage | text: Str {

@@ -1,10 +1,8 @@
+import ./runs { runs_of }
+
 fn complaint(text: Str) -> Text {
   _ = read(text) catch e { return "{e.line}:{e.column}: {e.message}" }
   "nothing"
-}
-
-fn done_runs(text: Str, shot: Str) -> List<(Int, Int)> {
-  read(text).done.by_shot[shot].runs.map(run => (run.start, run.end - 1))
 }
 
 test "an empty sheet is valid" {
@@ -14,16 +12,17 @@ test "an empty sheet is valid" {
 
 test "a shot's done lines add up, in any order" {
   text = "done a 20-24x2,3-9\r\n  done   b 1  \nfilmed a 1-24\n\ndone a 8-10,1,21"
-  expect done_runs(text, "a") == [(1, 1), (3, 10), (20, 22), (24, 24)]
-  expect done_runs(text, "b") == [(1, 1)]
+  expect runs_of(read(text).done.by_shot["a"]) == "1-1,3-10,20-22,24-24"
+  expect runs_of(read(text).done.by_shot["b"]) == "1-1"
   expect read(text).filmed
     == Map.of_pairs([("a", Range { column: 9, first: 1, last: 24, step: 1 })])
 }
 
 test "shots are named as in a timeline" {
-  expect done_runs("done e\u{301} 1\ndone \u{e9} 2\ndone \u{c9} 3", "\u{e9}") == [(1, 2)]
+  expect runs_of(read("done e\u{301} 1\ndone \u{e9} 2\ndone \u{c9} 3").done.by_shot["\u{e9}"])
+    == "1-2"
   name = each("done", "filmed", "frame", "#1", "1-5", "a,b")
-  expect done_runs("done {name} 1", name) == [(1, 1)]
+  expect runs_of(read("done {name} 1").done.by_shot[name]) == "1-1"
 }
 
 test "brackets, slashes and equals signs are refused, and don't separate words" {

@@ -20,7 +20,7 @@ None.
 
 ## Other rules
 ### Timelines and sheets alike
-- Shots are matched by name, and capitals matter. Two ways of typing the same accent are one name. A name can't hold a space, a bracket, a slash or `=`.
+- Shots are matched by name, and two ways of typing the same accent are one name. A name can't hold a space, a bracket, a slash or `=`.
 - Columns go by width on screen, so a Chinese character takes two. Hebrew and Arabic are allowed, and their columns are counted in the order of typing, however an editor shows them.
 - Invisible characters, including blank symbols such as U+2800, are refused outside comments and blank lines. So is an emoji's skin tone, since screens disagree about its width.
 - Lines end with LF or CR LF. A comment that goes on after another line break, such as a lone CR or U+2028, is refused, since what follows looks like a line of its own.
@@ -30,8 +30,6 @@ None.
 - A file with no ruler is refused, and so is an edge beyond either end of the ruler. A ruler with no tracks is an empty edit.
 - A row of `=` is skipped. A line of one word is a track with no bars. It's refused if the word begins under the ruler or holds a `|`, since that's likelier to be a bar or ticks in another style.
 - A repeated track name is reported before any mistake in that track's bars, since they may have been drawn for the missing ruler.
-- Every track is picture. A track of sound has to be commented out.
-- A bar can't run on from one ruler to the next. It has to be drawn as two clips.
 - A dissolve is hidden by an opaque clip above it. It hides the tracks below if both its clips are opaque, and not if either is transparent.
 - A speed may have a sign, a point or an exponent, as in `+50%`, `.5%` and `5e1%`, which is exactly 50%. Slow motion doesn't blend in neighboring frames, and a fast clip's length has no limit.
 - A clip that plays back past frame 0 is refused, even if that part is hidden.
